@@ -1,0 +1,21 @@
+# Notes
+
+## Open questions
+- **Does the order of broadcasts matter?** SPEC.md says "any set of broadcasts", and also that some
+  send robots back. Here they go out one after another, so a robot obeys the last one that it
+  matched, and a later recall can fetch a robot that was sent back.
+- **May a filter have no conditions?** Here it may. It matches every robot and costs nothing, so
+  "recall everyone, then send some back" is a fair answer.
+- **Should progress be saved?** SPEC.md doesn't ask for it, so the game touches no files. Every
+  level is open from the start instead, and a seed brings the same warehouses back.
+
+## Rules that must always hold
+1. A broadcast moves every robot that matches it, and no others.
+2. Any broadcasts that gather exactly the faulty robots win, however many they are. Nothing wins
+   while a faulty robot is loose or a healthy one is gathered.
+3. Every level can be won at par, with the kinds of broadcast that it allows.
+4. No level has a shortcut: par is the fewest conditions that win it.
+5. My score is the number of conditions that I broadcast. My best is one that I really won with,
+   and it never gets worse.
+6. Undo puts every robot back where it was before the last broadcast.
+7. The screen tells the truth about which robots are faulty, matched and gathered.
