@@ -54,7 +54,13 @@ pub fn gathers(plan: [Broadcast], robot: Robot) -> Bool {
   is_gathered
 }
 
+pub spec fn cost(plan: [Broadcast]) -> Int { plan.sum(broadcast => broadcast.filter.size) }
+
 // A plan's score. The lower, the better.
-pub fn condition_count(plan: [Broadcast]) -> Int { plan.sum(broadcast => broadcast.filter.size) }
+pub fn condition_count(plan: [Broadcast]) -> Int {
+  claim result == cost(plan)
+
+  plan.sum(broadcast => broadcast.filter.size)
+}
 
 pub fn only_recalls(plan: [Broadcast]) -> Bool { plan.all(broadcast => broadcast.order is :recall) }

@@ -1,12 +1,11 @@
+import ./samples { recall, send_back }
+
 const yellow = Condition { feature: :color(:yellow) }
 const crate = Condition { feature: :load(:crate) }
 const on_legs = Condition { feature: :drive(:legs) }
 const outside_four = Condition { feature: :aisle(4), is_wanted: false }
 
 const porter = Robot { color: :yellow, aisle: 2, load: :crate, drive: :legs }
-
-fn recall(filter: [Condition]) -> Broadcast { Broadcast { order: :recall, filter } }
-fn send_back(filter: [Condition]) -> Broadcast { Broadcast { order: :send_back, filter } }
 
 test "yellow, carrying a crate and outside aisle four" {
   broadcast = recall([yellow, crate, outside_four])

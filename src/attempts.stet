@@ -1,0 +1,86 @@
+// The player's go at one level: the broadcasts that are out, and the best win so far.
+import ./levels { Level, gathers_exactly, wins }
+import ./radio { Broadcast, condition_count, cost, describes, ends_gathered, gathers }
+import ./robots { Robot }
+
+pub type Attempt {
+  pub readonly level: Level,
+  pub readonly plan: List<Broadcast> = [],
+  best_plan: List<Broadcast>? = none,
+}
+  // A best score always comes from broadcasts that won.
+  claim if @best_plan is some(best) { gathers_exactly(best, @level.roster) }
+  // Nobody is sent back before the levels that allow it.
+  claim @level.allows_send_back or every sent in @plan { sent.order is :recall }
+
+pub type SendBackLocked {}
+
+pub fn Attempt.new(take level: Level) -> Attempt { Attempt { level } }
+
+pub fn Attempt.is_gathered(self, robot: Robot) -> Bool { gathers(@plan, robot) }
+
+pub fn Attempt.is_won(self) -> Bool {
+  claim result == every entry in @level.roster { @is_gathered(entry.robot) == entry.is_faulty }
+
+  wins(@plan, @level.roster)
+}
+
+pub fn Attempt.score(self) -> Int {
+  claim result == cost(@plan)
+
+  condition_count(@plan)
+}
+
+pub fn Attempt.best(self) -> Int? {
+  claim if @best_plan is some(best) {
+    result is some(score) and score == cost(best)
+  } else {
+    result is none
+  }
+
+  @best_plan.map(best => condition_count(best))
+}
+
+pub fn Attempt.send(edit self, broadcast: Broadcast) {
+  claim fails == (broadcast.order is :send_back and not @level.allows_send_back)
+  claim if fails { self == old self } else { @plan == old @plan + [broadcast] }
+  claim @level == old @level
+
+  // It moves every robot that it describes, and no others.
+  claim if succeeds {
+    every robot: Robot {
+      ends_gathered(@plan, robot)
+        == if describes(broadcast.filter, robot) {
+          broadcast.order is :recall
+        } else {
+          ends_gathered(old @plan, robot)
+        }
+    }
+  }
+
+  // A win is recorded, and the best score never gets worse.
+  claim if succeeds and @is_won() { @best_plan is some(best) and cost(best) <= cost(@plan) }
+  claim if old @best_plan is some(before) {
+    @best_plan is some(best) and cost(best) <= cost(before)
+  }
+
+  claim @best_plan == old @best_plan or @best_plan == @plan
+
+  if broadcast.order is :send_back and not @level.allows_send_back { fail SendBackLocked {} }
+  @plan.push(broadcast)
+  if @is_won() and not (@best() is some(best) and best <= @score()) { @best_plan = @plan }
+}
+
+// Takes back the last broadcast, and returns it.
+pub fn Attempt.undo(edit self) -> Broadcast? {
+  claim old @plan == if result is some(last) { @plan + [last] } else { [] }
+  claim @level == old @level and @best_plan == old @best_plan
+
+  @plan.pop()
+}
+
+pub fn Attempt.restart(edit self) {
+  claim @plan.is_empty() and @level == old @level and @best_plan == old @best_plan
+
+  @plan.clear()
+}
