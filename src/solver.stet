@@ -1,0 +1,107 @@
+// Finds the plan that wins a roster with the fewest conditions.
+//
+// It works backward. A robot obeys the last broadcast that it matched, so the last broadcast
+// settles all that it matches, and they have to be all faulty or all healthy. The one before it
+// only has to be right about the robots that are left, and so on.
+import ./levels { Entry }
+import ./radio { Broadcast, Condition }
+import ./robots { features }
+
+// A set of robots, with a bit for each position in the roster.
+type Group = u32
+
+// A group of robots, and the shortest filter that matches just them.
+type Selection { group: Group, filter: List<Condition> }
+
+type Search {
+  selections: List<Selection>,  // shortest filters first
+  faulty: Group,
+  allows_send_back: Bool,
+  // The largest budget that's known to be too small to settle each group.
+  too_small: Map<Group, Int> = Map(),
+}
+
+// Returns none if every winning plan has more conditions than the budget.
+pub fn cheapest_plan(roster: [Entry], allows_send_back: Bool, budget: Int) -> List<Broadcast>? {
+  require roster.size <= 32
+
+  everyone = group_of(roster, _ => true)
+  var search = Search {
+    selections: selections(roster, budget),
+    faulty: group_of(roster, entry => entry.is_faulty),
+    allows_send_back,
+  }
+
+  for spent in 0..=budget {
+    if search.settle(everyone, spent) is some(plan) { return plan }
+  }
+
+  none
+}
+
+fn group_of(roster: [Entry], is_member: fn(Entry) -> Bool) -> Group {
+  var group: Group = 0
+  for position, entry in roster {
+    if is_member(entry) { group |= Group(1) << position }
+  }
+
+  group
+}
+
+// Lists every group that a filter of at most `max_conditions` can match, shortest filters first.
+fn selections(roster: [Entry], max_conditions: Int) -> List<Selection> {
+  var singles = List<(Condition, Group)>()
+  for is_wanted in [true, false] {
+    for feature in features {
+      condition = Condition { feature, is_wanted }
+      singles.push((condition, group_of(roster, entry => condition.is_met_by(entry.robot))))
+    }
+  }
+
+  everyone = group_of(roster, _ => true)
+  var found: List<Selection> = [Selection { group: everyone, filter: [] }]
+  var seen = Set.of([everyone]), next = 0
+  while next < found.size and found[next].filter.size < max_conditions {
+    wider = copy found[next]
+    for (condition, members) in singles {
+      group = wider.group & members
+      if group != 0 and not seen.has(group) {
+        seen.add(group)
+        found.push(Selection { group, filter: wider.filter + [condition] })
+      }
+    }
+
+    next += 1
+  }
+
+  found
+}
+
+// Returns broadcasts that leave each robot in `unsettled` where it belongs, within the budget.
+fn Search.settle(edit self, unsettled: Group, budget: Int) -> List<Broadcast>? {
+  // Healthy robots start where they belong, and recalling everyone is free.
+  if (unsettled & @faulty) == 0 { return [] }
+  if (unsettled & ~@faulty) == 0 { return [Broadcast { order: :recall, filter: [] }] }
+  if @too_small.get(unsettled) is some(tried) and budget <= tried { return none }
+
+  for at in 0..@selections.size {
+    price = @selections[at].filter.size
+    if price > budget { break }
+    matched = @selections[at].group & unsettled
+    order = @order_for(matched) else continue
+    var plan = @settle(unsettled & ~matched, budget - price) else continue
+    plan.push(Broadcast { order, filter: @selections[at].filter })
+    return plan
+  }
+
+  @too_small[unsettled] = budget
+  none
+}
+
+// The order that's right for all of these robots, if there's one that the level allows.
+fn Search.order_for(self, group: Group) -> radio.Order? {
+  if group == 0 { return none }
+  if (group & ~@faulty) == 0 { return :recall }
+  if (group & @faulty) == 0 and @allows_send_back { return :send_back }
+  none
+}
