@@ -1,5 +1,6 @@
 // A Session runs the view with no terminal.
-import ./samples { recall_level, send_back_level }
+import ./robots
+import ./samples { has, recall_level, send_back_level }
 
 fn sample_game() -> App { App.new([recall_level(), send_back_level()]) }
 
@@ -33,4 +34,29 @@ test "a screen of any size can be drawn, and a small one says so" (columns: u8, 
   screen = play(edit state, "", (Int(columns), Int(rows)))
   expect screen.contains("Level 1") == (columns >= 80 and rows >= 24)
   if 20 <= columns < 80 and rows >= 5 { expect screen.contains("enlarge") }
+}
+
+test "each key narrows the roster" {
+  expect screen_after("").contains("RECALL  everyone")
+  expect screen_after("").contains("matches 2 faulty and 4 healthy")
+  expect screen_after("y").contains("matches 2 faulty and 2 healthy")
+  expect screen_after("yr").contains("matches nobody")
+
+  screen = screen_after("yc44")
+  expect screen.contains("RECALL  yellow, carrying a crate, outside aisle 4")
+  expect screen.contains("matches 2 faulty and 0 healthy")
+  expect screen.contains("+yellow") and screen.contains("-aisle 4")
+  expect screen.count("━yellow━") == 2
+}
+
+test "every feature has a key of its own" (feature: robots.Feature) {
+  var state = sample_game()
+  _ = play(edit state, "{keypad.key_for(feature)}")
+  expect state.draft.filter == [has(feature)]
+}
+
+test "a third press, Backspace, Esc and a change of level each take conditions off" {
+  expect screen_after("cycc") == screen_after("y")
+  expect screen_after("yc\x7f") == screen_after("y")
+  expect screen_after(each("\x7f", "yc\x1b", "ycnp")) == screen_after("")
 }
