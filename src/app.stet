@@ -30,6 +30,35 @@ pub fn App.drop_last_condition(edit self) { _ = @draft.filter.pop() }
 
 pub fn App.clear_draft(edit self) { @draft = Broadcast {} }
 
+pub fn App.switch_order(edit self) {
+  @draft.order = if @draft.order is :recall and @attempt().level.allows_send_back {
+    :send_back
+  } else {
+    :recall
+  }
+}
+
+pub fn App.send_draft(edit self) {
+  @attempts[@level_index].send(@draft) catch _ {
+    panic("the draft's order is one that the level allows")
+  }
+
+  @clear_draft()
+}
+
+// The broadcast that's taken back becomes the draft, since it usually needs only a small change.
+pub fn App.undo(edit self) {
+  if @attempts[@level_index].undo() is some(last) { @draft = last }
+}
+
+pub fn App.restart(edit self) {
+  @attempts[@level_index].restart()
+  @clear_draft()
+}
+
+// Whether the level is won, and the player hasn't begun another broadcast.
+pub fn App.is_finished(self) -> Bool { @attempt().is_won() and @draft == Broadcast {} }
+
 pub fn App.next_level(edit self) {
   if @level_index + 1 < @attempts.size { @go_to(@level_index + 1) }
 }

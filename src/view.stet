@@ -4,6 +4,7 @@ import extra/tui { Run, Style }
 import ./app { App }
 import ./campaign { recipes }
 import ./keypad
+import ./sidebar { order_style }
 import ./warehouse
 import ./words { filter_text, order_text }
 
@@ -27,29 +28,68 @@ pub fn show(edit state: App) {
 
 fn game(edit state: App) {
   header(state)
-  ui.canvas(width: :fixed(warehouse.width), height: :fixed(warehouse.height), (edit frame) => {
-    warehouse.draw(edit frame, state.attempt(), state.draft)
+  ui.row(height: :fixed(warehouse.height), () => {
+    ui.canvas(width: :fixed(warehouse.width), (edit frame) => {
+      warehouse.draw(edit frame, state.attempt(), state.draft)
+    })
+
+    sidebar.show(state.attempt())
   })
 
-  ui.label(" " + recipes[state.level_index].tip, style: Style { italic: true })
+  tip_or_verdict(state)
   ui.separator()
   keypad.show(edit state)
   draft_lines(state)
+  commands(edit state)
+  ui.row(padding: (1, 0), () => ui.key_help())
+}
+
+fn commands(edit state: App) {
+  if state.is_finished() {
+    if ui.is_pressed(:enter, help: "carry on") { state.next_level() }
+  } else if ui.is_pressed(:enter, help: "send") {
+    state.send_draft()
+  }
+
+  if state.attempt().level.allows_send_back and ui.is_pressed(:tab, help: "switch") {
+    state.switch_order()
+  }
+
   if ui.is_pressed(:backspace) { state.drop_last_condition() }
   if ui.is_pressed(:escape) { state.clear_draft() }
+  if ui.is_pressed(:char('u'), help: "undo") { state.undo() }
+  if ui.is_pressed(:char('x'), help: "restart") { state.restart() }
   if ui.is_pressed(:char('n'), help: "next") { state.next_level() }
-  if ui.is_pressed(:char('p'), help: "previous") { state.previous_level() }
+  if ui.is_pressed(:char('p')) { state.previous_level() }
   if ui.is_pressed(:char('q'), help: "quit") { ui.quit() }
-  ui.key_help()
 }
 
 fn header(state: App) {
+  attempt = state.attempt()
   bar = Style { reverse: true, bold: true }
+  best = if attempt.best() is some(score) { "   best {score}" } else { "" }
   ui.row(padding: (1, 0), style: bar, () => {
     ui.label("Level {state.level_index + 1}: {recipes[state.level_index].title}", style: bar)
     ui.spacer()
-    ui.label("par {state.attempt().level.par}", style: bar)
+    ui.label("conditions {attempt.score()}   par {attempt.level.par}{best}", style: bar)
   })
+}
+
+fn tip_or_verdict(state: App) {
+  attempt = state.attempt()
+  if not attempt.is_won() {
+    return ui.label(" " + recipes[state.level_index].tip, style: Style { italic: true })
+  }
+
+  over_par = attempt.score() - attempt.level.par
+  (verdict, color): (Text, tui.Color) = if over_par > 0 {
+    ("✓ Just those robots, but {over_par} over par. Press x to try for fewer.", :yellow)
+  } else {
+    ("★ Just those robots, and on par!", :green)
+  }
+
+  banner = Style { color, reverse: true, bold: true }
+  ui.row(padding: (1, 0), style: banner, () => ui.label(verdict, style: banner))
 }
 
 fn draft_lines(state: App) {
@@ -57,7 +97,10 @@ fn draft_lines(state: App) {
   ui.styled_text(
     [
       Run { text: " " },
-      Run { text: " {order_text(draft.order)} ", style: Style { reverse: true, bold: true } },
+      Run {
+        text: " {order_text(draft.order)} ",
+        style: Style { ..order_style(draft.order), reverse: true },
+      },
       Run { text: " " + filter_text(draft.filter), style: Style { bold: true } },
     ],
     wraps: false,

@@ -1,4 +1,6 @@
 // A Session runs the view with no terminal.
+import ./generator { generate_levels }
+import ./radio { Broadcast }
 import ./robots
 import ./samples { has, recall_level, send_back_level }
 
@@ -59,4 +61,83 @@ test "a third press, Backspace, Esc and a change of level each take conditions o
   expect screen_after("cycc") == screen_after("y")
   expect screen_after("yc\x7f") == screen_after("y")
   expect screen_after(each("\x7f", "yc\x1b", "ycnp")) == screen_after("")
+}
+
+test "Enter broadcasts the filter, and the screen says who came" {
+  screen = screen_after("y\r")
+  expect screen.contains("1 RECALL yellow") and screen.contains("RECALL  everyone")
+  expect screen.contains("✓ 2 of 2 faulty") and screen.contains("✗ 2 healthy taken")
+  expect screen.count("[>_<]") == 2 and screen.contains("conditions 1")
+  expect not screen.contains("Just those robots") and not screen.contains("best")
+}
+
+test "a win is compared with par, and Enter then goes on" {
+  expect screen_after("yc44\r").contains("on par!")
+  expect screen_after("2\r1rrw\r").contains("1 over par")
+  expect screen_after("yc44\r\r").contains("Level 2:")
+  expect screen_after("yc44\r\rp") == screen_after("yc44\r")
+}
+
+test "a broadcast after a win can spoil it, but not the best score" {
+  screen = screen_after("yc44\rb\r")
+  expect not screen.contains("Just those robots")
+    and screen.contains("conditions 4   par 3   best 3")
+}
+
+test "Tab switches to sending back, in the levels that allow it" {
+  expect screen_after("\t") == screen_after("")
+  expect screen_after("n\t").contains("SEND BACK  everyone")
+  expect screen_after("n\t\t") == screen_after("n")
+  expect screen_after("n\tp") == screen_after("")
+  expect screen_after("ny\r\t4\r").contains("on par!")
+  expect screen_after("n\r\tyy\r\t4\r").contains("on par!")
+}
+
+test "u takes a broadcast back to be changed, and x starts again" {
+  expect screen_after("ny\r\t3\ru") == screen_after("ny\r\t3")
+  expect screen_after("ny\r\t4\ru").contains("conditions 1   par 2   best 2")
+  expect screen_after("yu") == screen_after("y")
+  expect screen_after("y\rb\rcx") == screen_after("")
+}
+
+test "a long list of broadcasts shows its end" {
+  expect screen_after("b\r".repeat(99) + "r\r").contains("100 RECALL red")
+}
+
+fn keys_for(plan: [Broadcast]) -> Text {
+  var keys = ""
+  for broadcast in plan {
+    if broadcast.order is :send_back { keys.add("\t") }
+    for condition in broadcast.filter {
+      keys.add(
+        "{keypad.key_for(condition.feature)}".repeat(if condition.is_wanted { 1 } else { 2 })
+      )
+    }
+
+    keys.add("\r")
+  }
+
+  keys
+}
+
+test "typing each level's solution wins it on par" {
+  var state = App.new(generate_levels(each(0..3)))
+  for recipe in recipes {
+    screen = play(edit state, "")
+    expect screen.contains(recipe.title) and screen.contains(recipe.tip)
+    expect play(edit state, keys_for(state.attempt().level.solution)).contains("on par!")
+    _ = play(edit state, "\r")
+  }
+}
+
+test "whatever is typed, the screen announces a win only if there is one" (choices: List<u8>) {
+  keys = "ryb124cdtl\r\r\r\t\x7fuxnp"
+  var state = sample_game()
+  for choice in choices.first_items(40) {
+    screen = play(edit state, "{Char(keys[choice % keys.size])}")
+    attempt = state.attempt()
+    is_exact =
+      attempt.level.roster.all(entry => attempt.is_gathered(entry.robot) == entry.is_faulty)
+    expect screen.contains("Just those robots") == is_exact
+  }
 }

@@ -1,0 +1,46 @@
+// The panel beside the warehouse: who has been gathered, and the broadcasts that are out.
+import extra/term_ui as ui
+import extra/tui { Run, Style }
+import ./attempts { Attempt }
+import ./radio { Order }
+import ./words { filter_text, order_text }
+
+pub table order_style(order: Order) -> Style {
+  :recall    => Style { color: :cyan, bold: true }
+  :send_back => Style { color: :magenta, bold: true }
+}
+
+pub fn show(attempt: Attempt) {
+  ui.panel("Radio", width: :fill, padding: (1, 0), () => {
+    tally(attempt)
+    ui.separator()
+    if attempt.plan.is_empty() { ui.label("No broadcasts yet.", style: Style { dim: true }) }
+    ui.scroll_list("plan", attempt.plan.size, follows_end: true, takes_focus: false, at => {
+      sent = attempt.plan[at]
+      broadcast_line(at, sent.order, filter_text(sent.filter))
+    })
+  })
+}
+
+fn tally(attempt: Attempt) {
+  roster = attempt.level.roster
+  faulty = roster.count(entry => entry.is_faulty)
+  rightly = roster.count(entry => entry.is_faulty and attempt.is_gathered(entry.robot))
+  wrongly = roster.count(entry => not entry.is_faulty and attempt.is_gathered(entry.robot))
+  ui.label("✓ {rightly} of {faulty} faulty", style: Style {
+    color: if rightly == faulty { :green } else { :usual },
+  })
+
+  ui.label(
+    "✗ {wrongly} healthy taken",
+    style: if wrongly > 0 { Style { color: :red, bold: true } } else { Style { dim: true } },
+  )
+}
+
+fn broadcast_line(index: Size, order: Order, filter: Str) {
+  ui.row(gap: 1, () => {
+    ui.label("{index + 1}", style: Style { dim: true })
+    runs = [Run { text: order_text(order), style: order_style(order) }, Run { text: " " + filter }]
+    ui.styled_text(runs, width: :fill)
+  })
+}
