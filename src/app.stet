@@ -1,5 +1,6 @@
 // The state of the game, and what the player can do to it. This knows nothing about the screen.
 import ./attempts { Attempt }
+import ./hints { hints_for }
 import ./levels { Level }
 import ./radio { Broadcast, Condition }
 import ./robots { Feature }
@@ -54,6 +55,16 @@ pub fn App.undo(edit self) {
 pub fn App.restart(edit self) {
   @attempts[@level_index].restart()
   @clear_draft()
+}
+
+pub fn App.take_hint(edit self) { @attempts[@level_index].take_hint() }
+
+// The latest hint. After the last one, they start over.
+pub fn App.hint(self) -> Text? {
+  taken = @attempt().hints_taken
+  if taken == 0 { return none }
+  hints = hints_for(@attempt().level.solution)
+  hints[(taken - 1) % hints.size]
 }
 
 // Whether the level is won, and the player hasn't begun another broadcast.

@@ -6,6 +6,7 @@ import ./robots { Robot }
 pub type Attempt {
   pub readonly level: Level,
   pub readonly plan: List<Broadcast> = [],
+  pub readonly hints_taken: Size = 0,
   best_plan: List<Broadcast>? = none,
 }
   // A best score always comes from broadcasts that won.
@@ -84,3 +85,5 @@ pub fn Attempt.restart(edit self) {
 
   @plan.clear()
 }
+
+pub fn Attempt.take_hint(edit self) { @hints_taken += 1 }

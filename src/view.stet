@@ -59,6 +59,7 @@ fn commands(edit state: App) {
   if ui.is_pressed(:escape) { state.clear_draft() }
   if ui.is_pressed(:char('u'), help: "undo") { state.undo() }
   if ui.is_pressed(:char('x'), help: "restart") { state.restart() }
+  if not state.attempt().is_won() and ui.is_pressed(:char('h'), help: "hint") { state.take_hint() }
   if ui.is_pressed(:char('n'), help: "next") { state.next_level() }
   if ui.is_pressed(:char('p')) { state.previous_level() }
   if ui.is_pressed(:char('q'), help: "quit") { ui.quit() }
@@ -78,6 +79,7 @@ fn header(state: App) {
 fn tip_or_verdict(state: App) {
   attempt = state.attempt()
   if not attempt.is_won() {
+    if state.hint() is some(hint) { return ui.label(" " + hint, style: Style { color: :yellow }) }
     return ui.label(" " + recipes[state.level_index].tip, style: Style { italic: true })
   }
 

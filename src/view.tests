@@ -1,5 +1,6 @@
 // A Session runs the view with no terminal.
 import ./generator { generate_levels }
+import ./hints
 import ./radio { Broadcast }
 import ./robots
 import ./samples { has, recall_level, send_back_level }
@@ -139,5 +140,20 @@ test "whatever is typed, the screen announces a win only if there is one" (choic
     is_exact =
       attempt.level.roster.all(entry => attempt.is_gathered(entry.robot) == entry.is_faulty)
     expect screen.contains("Just those robots") == is_exact
+  }
+}
+
+test "h gives the solution away a condition at a time, and then starts over" {
+  expect not screen_after("").contains("Hint")
+  expect screen_after("h").contains("Hint: step 1 of 1 is RECALL yellow, ?, ?")
+  expect screen_after("hhh").contains("is RECALL yellow, carrying a crate, outside aisle 4")
+  expect screen_after("hhhh") == screen_after("h")
+  expect screen_after("nhh").contains("Hint: step 2 of 2 is SEND BACK in aisle 4")
+  expect not screen_after("hn").contains("Hint")
+}
+
+test "every hint fits on the screen" {
+  for level in generate_levels(each(0..10)) {
+    expect hints.hints_for(level.solution).all(hint => hint.char_count() < screen_width)
   }
 }
