@@ -5,16 +5,20 @@ import ./levels { Level }
 import ./radio { Broadcast, Condition }
 import ./robots { Feature }
 
+pub type Dialog = help | scores | quit
+
 pub type App {
+  pub readonly seed: Int,  // what the levels were generated from
   pub readonly attempts: List<Attempt>,
   pub readonly level_index: Size,
   pub readonly draft: Broadcast = Broadcast {},  // the broadcast that's being put together
+  pub dialog: Dialog? = none,
 } where level_index < attempts.size
 
-pub fn App.new(levels: [Level], level_index: Size = 0) -> App {
+pub fn App.new(seed: Int, levels: [Level], level_index: Size = 0) -> App {
   require level_index < levels.size
 
-  App { attempts: levels.map(level => Attempt.new(level)), level_index }
+  App { seed, attempts: levels.map(level => Attempt.new(level)), level_index }
 }
 
 pub fn App.attempt(self) -> read Attempt { @attempts[@level_index] }
@@ -69,6 +73,16 @@ pub fn App.hint(self) -> Text? {
 
 // Whether the level is won, and the player hasn't begun another broadcast.
 pub fn App.is_finished(self) -> Bool { @attempt().is_won() and @draft == Broadcast {} }
+
+// Whether quitting would lose anything.
+pub fn App.has_progress(self) -> Bool {
+  @attempts.any(attempt => attempt.best() is not none or not attempt.plan.is_empty())
+}
+
+// Goes on from a level that's won. The scores come after the last one.
+pub fn App.carry_on(edit self) {
+  if @level_index + 1 < @attempts.size { @next_level() } else { @dialog = :scores }
+}
 
 pub fn App.next_level(edit self) {
   if @level_index + 1 < @attempts.size { @go_to(@level_index + 1) }

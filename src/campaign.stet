@@ -18,7 +18,7 @@ fn send_back(wanted: Size = 0, unwanted: Size = 0) -> Shape {
 pub const recipes: List<Recipe> = [
   Recipe {
     title: "First call",
-    tip: "What do the faulty [x_x] robots share? Press its key, and then Enter.",
+    tip: "What do the faulty [x_x] robots share? Press its underlined key, then Enter.",
     per_aisle: 3,
     shapes: [recall(wanted: 1)],
   },

@@ -43,7 +43,7 @@ fn run_on_screen(edit app: App) -> ui.Ending {
 fn main() -> u8 {
   options = cli.read<Options>("recall") catch e { return cli.report(e) }
   seed = options.seed else Random.below(random_seeds)
-  var app = App.new(generate_levels(seed), options.level - 1)
+  var app = App.new(seed, generate_levels(seed), options.level - 1)
   ending = run_on_screen(edit app) catch e {
     return io.report(1, "recall: can't use the terminal: {e}")
   }

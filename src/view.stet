@@ -3,6 +3,7 @@ import extra/term_ui as ui
 import extra/tui { Run, Style }
 import ./app { App }
 import ./campaign { recipes }
+import ./dialogs
 import ./keypad
 import ./sidebar { order_style }
 import ./warehouse
@@ -41,12 +42,13 @@ fn game(edit state: App) {
   keypad.show(edit state)
   draft_lines(state)
   commands(edit state)
-  ui.row(padding: (1, 0), () => ui.key_help())
+  if state.dialog is none { ui.row(padding: (1, 0), () => ui.key_help()) }
+  dialogs.show(edit state)
 }
 
 fn commands(edit state: App) {
   if state.is_finished() {
-    if ui.is_pressed(:enter, help: "carry on") { state.next_level() }
+    if ui.is_pressed(:enter, help: "carry on") { state.carry_on() }
   } else if ui.is_pressed(:enter, help: "send") {
     state.send_draft()
   }
@@ -58,11 +60,13 @@ fn commands(edit state: App) {
   if ui.is_pressed(:backspace) { state.drop_last_condition() }
   if ui.is_pressed(:escape) { state.clear_draft() }
   if ui.is_pressed(:char('u'), help: "undo") { state.undo() }
-  if ui.is_pressed(:char('x'), help: "restart") { state.restart() }
+  if ui.is_pressed(:char('x')) { state.restart() }
   if not state.attempt().is_won() and ui.is_pressed(:char('h'), help: "hint") { state.take_hint() }
   if ui.is_pressed(:char('n'), help: "next") { state.next_level() }
   if ui.is_pressed(:char('p')) { state.previous_level() }
-  if ui.is_pressed(:char('q'), help: "quit") { ui.quit() }
+  if ui.is_pressed(:char('s'), help: "scores") { state.dialog = :scores }
+  if ui.is_pressed(:char('?'), help: "help") { state.dialog = :help }
+  if ui.is_pressed(:char('q'), help: "quit") { dialogs.ask_to_quit(edit state) }
 }
 
 fn header(state: App) {

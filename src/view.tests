@@ -5,7 +5,7 @@ import ./radio { Broadcast }
 import ./robots
 import ./samples { has, recall_level, send_back_level }
 
-fn sample_game() -> App { App.new([recall_level(), send_back_level()]) }
+fn sample_game() -> App { App.new(42, [recall_level(), send_back_level()]) }
 
 // Types the keys, and returns the text on the screen.
 fn play(edit state: App, keys: Str, size: (Int, Int) = (80, 24)) -> Text {
@@ -122,13 +122,16 @@ fn keys_for(plan: [Broadcast]) -> Text {
 }
 
 test "typing each level's solution wins it on par" {
-  var state = App.new(generate_levels(each(0..3)))
+  seed = each(0..3)
+  var state = App.new(seed, generate_levels(seed))
   for recipe in recipes {
     screen = play(edit state, "")
     expect screen.contains(recipe.title) and screen.contains(recipe.tip)
     expect play(edit state, keys_for(state.attempt().level.solution)).contains("on par!")
     _ = play(edit state, "\r")
   }
+
+  expect play(edit state, "").contains("Every level won on par.")
 }
 
 test "whatever is typed, the screen announces a win only if there is one" (choices: List<u8>) {
@@ -156,4 +159,33 @@ test "every hint fits on the screen" {
   for level in generate_levels(each(0..10)) {
     expect hints.hints_for(level.solution).all(hint => hint.char_count() < screen_width)
   }
+}
+
+test "? explains the game, and no key reaches the game until it's closed" {
+  expect screen_after("?").contains("How to play") and screen_after("?").count("escape back") == 1
+  expect screen_after(each("?y\x1b", "?y\r")) == screen_after("")
+}
+
+test "s shows the seed, and each level's par, best score and hints" {
+  screen = screen_after("hh2\r1rrw\rs")
+  expect screen.contains("Scores for seed 42") and screen.contains("1 of 2 levels won.")
+  expect screen.contains(" 1 First call          3     4  +1   2 hints")
+  expect screen.contains(" 2 Narrow it down      2     -")
+}
+
+test "the scores follow the last level" {
+  expect screen_after("2\r1rrw\r\ry\r\t4\r\r").contains("Every level won, 1 over par in all.")
+}
+
+fn quits_after(keys: Str) -> Bool {
+  var state = sample_game(), session = ui.Session.new((80, 24))
+  session.send_keys(keys, uses_alt: false)
+  _ = session.render((edit provider) => with ui.View = edit provider { show(edit state) })
+  session.has_quit()
+}
+
+test "q asks first if there's anything to lose" {
+  expect quits_after(each("q", "?q", "y\rqq", "y\rsqq"))
+  expect not quits_after(each("y\rq", "y\rnq", "yc44\rxq", "y\rsq", "y\rq\x1bq"))
+  expect screen_after("y\rnq").contains("--level 2 --seed 42")
 }

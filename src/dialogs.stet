@@ -1,0 +1,105 @@
+// The boxes that open over the game.
+import extra/term_ui as ui
+import extra/tui { Style }
+import ./app { App }
+import ./attempts { Attempt }
+import ./campaign { recipes }
+
+const rules = "Gather every faulty robot [x_x], and leave every healthy one [^_^] at work. "
+  + "A broadcast moves all the robots that meet its conditions. The fewer conditions you use in "
+  + "all, the better."
+
+const keys: List<(Text, Text)> = [
+  ("r y g b", "red, yellow, green, blue"),
+  ("1 2 3 4", "the aisle"),
+  ("c d e", "crate, drum, empty-handed"),
+  ("w t l", "wheels, treads, legs"),
+  ("(again)", "twice rules a trait out, and three times drops it"),
+  ("Enter", "broadcast the filter"),
+  ("Tab", "switch between RECALL and SEND BACK, in later levels"),
+  ("Backspace", "drop the last condition. Esc drops them all"),
+  ("u  x", "undo a broadcast, restart the level"),
+  ("↑ ↓", "scroll a long list of broadcasts"),
+  ("n  p", "next level, previous level"),
+  ("h  s  q", "hint, scores, quit"),
+]
+
+pub fn show(edit state: App) {
+  dialog = state.dialog else return
+  match dialog {
+    :help => help(edit state)
+    :scores => scores(edit state)
+    :quit => confirm_quit(edit state)
+  }
+}
+
+fn help(edit state: App) {
+  ui.dialog("help", "How to play", width: :fixed(70), gap: 1, () => {
+    ui.text(rules)
+    ui.column(
+      () => for (key, meaning) in keys {
+        ui.row(() => {
+          ui.label(key, style: Style { color: :cyan, bold: true }, width: :fixed(11))
+          ui.label(meaning)
+        })
+      }
+    )
+
+    way_out(edit state)
+  })
+}
+
+fn scores(edit state: App) {
+  ui.dialog("scores", "Scores for seed {state.seed}", width: :fixed(58), gap: 1, () => {
+    ui.column(() => {
+      ui.label("{"".pad_end(20)} par  best", style: Style { dim: true })
+      for index, attempt in state.attempts {
+        ui.label(score_line(index, attempt), style: Style { bold: index == state.level_index })
+      }
+    })
+
+    ui.text(summary(state.attempts), style: Style { bold: true })
+    way_out(edit state)
+  })
+}
+
+fn score_line(index: Size, attempt: Attempt) -> Text {
+  par = attempt.level.par
+  line = "{index + 1}".pad_start(2) + " " + recipes[index].title.pad_end(17) + "{par}".pad_start(4)
+  best = attempt.best() else return line + "     -"
+  rating: Text = if best > par { "+{best - par}" } else { "★" }
+  hints: Text = if attempt.hints_taken > 0 {
+    attempt.hints_taken.with_noun("hint", "hints")
+  } else {
+    ""
+  }
+
+  line + "{best}".pad_start(6) + "  " + rating.pad_end(5) + hints
+}
+
+fn summary(attempts: [Attempt]) -> Text {
+  margins = attempts.filter_map(attempt => attempt.best().map(best => best - attempt.level.par))
+  over_par = margins.sum()
+  if margins.size < attempts.size { return "{margins.size} of {attempts.size} levels won." }
+  if over_par > 0 { return "Every level won, {over_par} over par in all." }
+  "Every level won on par. Not a word wasted!"
+}
+
+// A player who has typed q by mistake, next to w and 1, would otherwise lose every score.
+fn confirm_quit(edit state: App) {
+  ui.dialog("quit", "Quit?", gap: 1, () => {
+    ui.text("Scores aren't saved. To return to this level:")
+    ui.text("--level {state.level_index + 1} --seed {state.seed}", style: Style { bold: true })
+    way_out(edit state)
+  })
+}
+
+fn way_out(edit state: App) {
+  if ui.is_pressed(:escape, help: "back") or ui.is_pressed(:enter) { state.dialog = none }
+  if ui.is_pressed(:char('q'), help: "quit") { ask_to_quit(edit state) }
+  ui.key_help()
+}
+
+pub fn ask_to_quit(edit state: App) {
+  if state.has_progress() and state.dialog != :quit { state.dialog = :quit } else { ui.quit() }
+}
