@@ -14,7 +14,7 @@ import ./view
 const level_count = recipes.size
 const random_seeds = 1_000_000  // short enough to read off the screen and pass to a friend
 
-type LevelNumber = Int where 1 <= it <= level_count
+type LevelNumber = Int where 1 <= it <= level_count, "must be from 1 to 12"
 
 // Recall Just Those Robots: gather exactly the faulty robots, with the fewest conditions.
 data Options {

@@ -35,3 +35,18 @@ test "it says so if there's no terminal" {
   Terminal.attached = false
   expect main() == 1 and Log.lines.any(line => line.contains("can't use the terminal"))
 }
+
+test "--level and --seed choose where to start" {
+  run_as_written()
+  Env.arguments = ["--level", "12", "--seed", "-5"]
+  Stdin.after(1s, "s")
+  Stdin.after(2s, "q")
+  expect main() == 0
+  expect Stdout.out.contains("Level 12: Total recall") and Stdout.out.contains("seed -5")
+}
+
+test "a level that doesn't exist is refused" {
+  run_as_written()
+  Env.arguments = ["--level", each("0", "13")]
+  expect main() == 2 and Log.lines.any(line => line.contains("from 1 to {level_count}"))
+}

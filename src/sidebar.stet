@@ -19,6 +19,12 @@ pub fn show(attempt: Attempt) {
       sent = attempt.plan[at]
       broadcast_line(at, sent.order, filter_text(sent.filter))
     })
+
+    if ui.is_pressed(:up) { ui.scroll_by("plan", -1) }
+    if ui.is_pressed(:down) { ui.scroll_by("plan", 1) }
+    if ui.has_changed("count", "{attempt.plan.size}") and not attempt.plan.is_empty() {
+      ui.scroll_to("plan", attempt.plan.size - 1)
+    }
   })
 }
 

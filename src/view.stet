@@ -34,7 +34,7 @@ fn game(edit state: App) {
       warehouse.draw(edit frame, state.attempt(), state.draft)
     })
 
-    sidebar.show(state.attempt())
+    ui.component("level {state.level_index}", () => sidebar.show(state.attempt()))
   })
 
   tip_or_verdict(state)
@@ -71,12 +71,11 @@ fn commands(edit state: App) {
 
 fn header(state: App) {
   attempt = state.attempt()
-  bar = Style { reverse: true, bold: true }
   best = if attempt.best() is some(score) { "   best {score}" } else { "" }
-  ui.row(padding: (1, 0), style: bar, () => {
-    ui.label("Level {state.level_index + 1}: {recipes[state.level_index].title}", style: bar)
+  ui.row(padding: (1, 0), style: Style { reverse: true, bold: true }, () => {
+    ui.label("Level {state.level_index + 1}: {recipes[state.level_index].title}")
     ui.spacer()
-    ui.label("conditions {attempt.score()}   par {attempt.level.par}{best}", style: bar)
+    ui.label("conditions {attempt.score()}   par {attempt.level.par}{best}")
   })
 }
 
@@ -95,7 +94,7 @@ fn tip_or_verdict(state: App) {
   }
 
   banner = Style { color, reverse: true, bold: true }
-  ui.row(padding: (1, 0), style: banner, () => ui.label(verdict, style: banner))
+  ui.row(padding: (1, 0), style: banner, () => ui.label(verdict))
 }
 
 fn draft_lines(state: App) {

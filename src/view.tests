@@ -101,8 +101,20 @@ test "u takes a broadcast back to be changed, and x starts again" {
   expect screen_after("y\rb\rcx") == screen_after("")
 }
 
-test "a long list of broadcasts shows its end" {
-  expect screen_after("b\r".repeat(99) + "r\r").contains("100 RECALL red")
+test "a long list of broadcasts shows its end, and scrolls" {
+  hundred = "g\r" + "b\r".repeat(98) + "r\r"
+  to_the_top = "\x1b[A".repeat(100)
+  expect screen_after(hundred).contains("100 RECALL red")
+  expect screen_after(hundred + to_the_top).contains("1 RECALL green")
+  expect screen_after(hundred + to_the_top + "\x1b[B").contains("12 RECALL blue")
+  expect screen_after(hundred + to_the_top + "y\r").contains("101 RECALL yellow")
+}
+
+test "the header and the verdict are solid bars" {
+  var state = sample_game(), session = ui.Session.new((80, 24))
+  session.send_keys("yc44\r")
+  frame = session.render((edit provider) => with ui.View = edit provider { show(edit state) })
+  expect ui.highlighted_text(frame).contains(each("Level 1", "par 3", "Just those robots"))
 }
 
 fn keys_for(plan: [Broadcast]) -> Text {
