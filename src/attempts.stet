@@ -18,7 +18,11 @@ pub type SendBackLocked {}
 
 pub fn Attempt.new(take level: Level) -> Attempt { Attempt { level } }
 
-pub fn Attempt.is_gathered(self, robot: Robot) -> Bool { gathers(@plan, robot) }
+pub fn Attempt.is_gathered(self, robot: Robot) -> Bool {
+  claim result == ends_gathered(@plan, robot)
+
+  gathers(@plan, robot)
+}
 
 pub fn Attempt.is_won(self) -> Bool {
   claim result == every entry in @level.roster { @is_gathered(entry.robot) == entry.is_faulty }

@@ -1,11 +1,21 @@
 // Types into the built program, PROGRAM, on a terminal of its own, and checks what it draws.
-//
-// Keep this to starting, a key or two and quitting. Test whole screens with a ui.Session.
+// It wins the first level and the largest one.
 import exec
 import net
-import settings
 import tasks
 import extra/tui
+
+// What to type, and what the screen should then show.
+const script: List<(Text, Text)> = [
+  ("", "Level 1: First call"),
+  ("d\r", "on par!"),
+  ("\rnnnnnnnnnn", "Level 12: Total recall"),
+  ("\r".repeat(2000), "2000 RECALL everyone"),
+  ("xc\rw44\r\tey\r", "9 of 10 faulty"),
+  ("tr\r", "conditions 7   par 7   best 7"),
+  ("\r", "2 of 12 levels won."),
+  ("q", "--level 12 --seed 1"),
+]
 
 // Plays the program's output on `screen`, which is a terminal emulator, until that shows `text`.
 fn wait_for(terminal: net.Conn, edit screen: tui.Pane, text: Str) {
@@ -16,7 +26,7 @@ fn wait_for(terminal: net.Conn, edit screen: tui.Pane, text: Str) {
 }
 
 fn main() {
-  program = settings.program("PROGRAM") else panic("PROGRAM isn't set")
+  program = Env.get("PROGRAM") else panic("PROGRAM isn't set")
   options = exec.Start {
     input: :terminal,
     output: :terminal,
@@ -25,13 +35,15 @@ fn main() {
     input_permit: exec.any_input(),
   }
 
-  // To pass arguments, write "{program} ARG" in place of `program`.
-  :started(child) = exec.start(program, options) else panic("it didn't start")
+  command = exec.any_program(program, ["--seed", "1"])
+  :started(child) = exec.start(command, options) else panic("it didn't start")
   terminal = Exec.stream(child, :input) else panic("it has no terminal")
   var screen = tui.Pane.new(80, 24, 0)
-  wait_for(terminal, edit screen, "Level 1")
-  terminal.add("n".bytes)
-  wait_for(terminal, edit screen, "Level 2")
+  for (keys, text) in script {
+    terminal.add(keys.bytes)
+    wait_for(terminal, edit screen, text)
+  }
+
   terminal.add("q".bytes)
 
   // Read to the end, since it can't end while the terminal's buffer is full.
