@@ -19,3 +19,13 @@
    and it never gets worse.
 6. Undo puts every robot back where it was before the last broadcast.
 7. The screen tells the truth about which robots are faulty, matched and gathered.
+
+## Other rules
+- A level has 12 to 24 robots, no two alike, and at least three of them are faulty.
+- A filter that contradicts itself can be broadcast. It moves nobody, and its conditions count.
+- Undo makes the broadcast the current filter again, in place of any that was being built. Undone
+  conditions don't count.
+- Each level keeps its broadcasts while you visit another. A filter that wasn't sent is dropped.
+- Hints cost nothing, but the scores say how many were asked for. After the last, they start over.
+- q asks first if there's a broadcast or a score to lose. Ctrl-C never asks, and nor does q on a
+  terminal that's too small to show the game.
