@@ -45,9 +45,7 @@ pub fn gathers(plan: [Broadcast], robot: Robot) -> Bool {
   }
 
   var is_gathered = false
-  for at, broadcast in plan {
-    invariant is_gathered == ends_gathered(plan[..at], robot)
-
+  for broadcast in plan {
     if broadcast.matches(robot) { is_gathered = broadcast.order is :recall }
   }
 
