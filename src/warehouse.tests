@@ -1,6 +1,7 @@
 import ./generator { generate_levels }
+import ./levels { Level }
 import ./radio { Condition }
-import ./robots { Feature, Robot }
+import ./robots { Feature, Robot, features }
 
 // What a player can tell about one robot from the characters alone.
 type Sighting { robot: Robot, is_faulty: Bool, is_gathered: Bool, is_matched: Bool }
@@ -46,14 +47,8 @@ fn sightings(picture: Str) -> List<Sighting> {
   seen
 }
 
-const all_levels = generate_levels(1)
-
-test "the picture tells the truth about every robot" (
-  index: u8,
-  recalled: Feature,
-  asked: Feature,
-) {
-  var attempt = Attempt.new(all_levels[index % all_levels.size]), frame = Frame.new((width, height))
+fn expect_true_picture(level: Level, recalled: Feature, asked: Feature) {
+  var attempt = Attempt.new(level), frame = Frame.new((width, height))
   attempt.send(Broadcast { filter: [Condition { feature: recalled }] })
   draw(edit frame, attempt, Broadcast { filter: [Condition { feature: asked, is_wanted: false }] })
 
@@ -65,4 +60,13 @@ test "the picture tells the truth about every robot" (
   })
 
   expect sightings(frame.text()) == truth.sorted_by(sighting => sighting.robot.aisle)
+}
+
+test "the picture tells the truth about every robot" {
+  set_time_limit(120s)
+  for level in generate_levels(1) {
+    for recalled in features {
+      for asked in features { expect_true_picture(level, recalled, asked) }
+    }
+  }
 }
