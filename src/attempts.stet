@@ -13,10 +13,24 @@ pub type Attempt {
   claim if @best_plan is some(best) { gathers_exactly(best, @level.roster) }
   // Nobody is sent back before the levels that allow it.
   claim @level.allows_send_back or every sent in @plan { sent.order is :recall }
+  // These cover methods that are added later, too.
+  claim every method { @level == old @level and keeps_best(old self, self) }
+
+// The best score stays as it was, unless the broadcasts that are out now have won with a lower one.
+pub spec fn keeps_best(before: Attempt, after: Attempt) -> Bool {
+  if after.best_plan == before.best_plan { return true }
+  after.best_plan == after.plan
+    and gathers_exactly(after.plan, after.level.roster)
+    and if before.best_plan is some(best) { cost(after.plan) < cost(best) }
+}
 
 pub type SendBackLocked {}
 
-pub fn Attempt.new(take level: Level) -> Attempt { Attempt { level } }
+pub fn Attempt.new(take level: Level) -> Attempt {
+  claim result.level == old level and result.plan.is_empty() and result.best_plan is none
+
+  Attempt { level }
+}
 
 pub fn Attempt.is_gathered(self, robot: Robot) -> Bool {
   claim result == ends_gathered(@plan, robot)
@@ -90,4 +104,9 @@ pub fn Attempt.restart(edit self) {
   @plan.clear()
 }
 
-pub fn Attempt.take_hint(edit self) { @hints_taken += 1 }
+pub fn Attempt.take_hint(edit self) {
+  claim @hints_taken == old @hints_taken + 1
+  claim @plan == old @plan and @best_plan == old @best_plan
+
+  @hints_taken += 1
+}

@@ -45,6 +45,13 @@ test "the best score outlasts a restart, and only a lower one replaces it" {
   }
 }
 
+test "a hint changes neither the broadcasts nor the best score" {
+  level = recall_level()
+  var attempt = after(level, level.solution + [recall([has(:color(:blue))])])
+  attempt.take_hint()
+  expect attempt.hints_taken == 1 and attempt.best() == 3 and attempt.score() == 4
+}
+
 test "undo puts every robot back" (plan: List<Broadcast>, last: Broadcast) {
   var attempt = after(send_back_level(), plan)
   before = attempt.gathered()
