@@ -1,8 +1,8 @@
 // The state of the game, and what the player can do to it. This knows nothing about the screen.
-import ./attempts { Attempt }
+import ./attempts { Attempt, keeps_best }
 import ./hints { hints_for }
 import ./levels { Level }
-import ./radio { Broadcast, Condition }
+import ./radio { Broadcast, Condition, cost }
 import ./robots { Feature }
 
 pub type Dialog = help | scores | quit
@@ -14,9 +14,31 @@ pub type App {
   pub readonly draft: Broadcast = Broadcast {},  // the broadcast that's being put together
   pub dialog: Dialog? = none,
 } where level_index < attempts.size
+  // So Enter is never refused.
+  claim @draft.order is :recall or @attempts[@level_index].level.allows_send_back
+  // These cover methods that are added later, too.
+  claim every method { keeps_scores(old @attempts, @attempts) }
+  claim every method { changes_only(old @level_index, old @attempts, @attempts) }
+  claim every method except [send_draft, undo, restart] {
+    every at, attempt in old @attempts { @attempts[at].plan == attempt.plan }
+  }
+
+// Every level stays the same puzzle, and its best score changes only by a better win.
+spec fn keeps_scores(before: [Attempt], after: [Attempt]) -> Bool {
+  after.size == before.size and every at, attempt in before {
+    after[at].level == attempt.level and keeps_best(attempt, after[at])
+  }
+}
+
+// Nothing changes in any level but this one.
+pub spec fn changes_only(level_index: Int, before: [Attempt], after: [Attempt]) -> Bool {
+  after.size == before.size
+    and every at, attempt in before { at == level_index or after[at] == attempt }
+}
 
 pub fn App.new(seed: Int, levels: [Level], level_index: Size = 0) -> App {
   require level_index < levels.size
+  claim result.attempts.map(attempt => attempt.level) == levels
 
   App { seed, attempts: levels.map(level => Attempt.new(level)), level_index }
 }
@@ -44,7 +66,14 @@ pub fn App.switch_order(edit self) {
 }
 
 pub fn App.send_draft(edit self) {
+  claim @level_index == old @level_index
+  claim @attempt().plan == (old self).attempt().plan + [old @draft]
+  claim if @attempt().is_won() {
+    @attempt().best_plan is some(best) and cost(best) <= cost(@attempt().plan)
+  }
+
   @attempts[@level_index].send(@draft) catch _ {
+    prove false  // The proof shows that this is never reached.
     panic("the draft's order is one that the level allows")
   }
 
@@ -53,10 +82,19 @@ pub fn App.send_draft(edit self) {
 
 // The broadcast that's taken back becomes the draft, since it usually needs only a small change.
 pub fn App.undo(edit self) {
+  claim @level_index == old @level_index
+  claim if (old self).attempt().plan.is_empty() {
+    @attempt().plan.is_empty() and @draft == old @draft
+  } else {
+    @attempt().plan + [@draft] == (old self).attempt().plan
+  }
+
   if @attempts[@level_index].undo() is some(last) { @draft = last }
 }
 
 pub fn App.restart(edit self) {
+  claim @level_index == old @level_index and @attempt().plan.is_empty()
+
   @attempts[@level_index].restart()
   @clear_draft()
 }
@@ -95,6 +133,6 @@ pub fn App.previous_level(edit self) {
 fn App.go_to(edit self, level_index: Size) {
   require level_index < @attempts.size
 
+  @clear_draft()  // This comes first, since the new level may not allow the draft's order.
   @level_index = level_index
-  @clear_draft()
 }

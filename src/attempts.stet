@@ -7,7 +7,7 @@ pub type Attempt {
   pub readonly level: Level,
   pub readonly plan: List<Broadcast> = [],
   pub readonly hints_taken: Size = 0,
-  best_plan: List<Broadcast>? = none,
+  pub readonly best_plan: List<Broadcast>? = none,
 }
   // A best score always comes from broadcasts that won.
   claim if @best_plan is some(best) { gathers_exactly(best, @level.roster) }
