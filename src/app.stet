@@ -30,8 +30,18 @@ spec fn keeps_scores(before: [Attempt], after: [Attempt]) -> Bool {
   }
 }
 
+// The part of that which holds over several changes: the same puzzles, and no best is worse.
+pub spec fn loses_no_score(before: [Attempt], after: [Attempt]) -> Bool {
+  after.size == before.size and every at, attempt in before {
+    after[at].level == attempt.level
+      and if attempt.best_plan is some(earlier) {
+        after[at].best_plan is some(best) and cost(best) <= cost(earlier)
+      }
+  }
+}
+
 // Nothing changes in any level but this one.
-pub spec fn changes_only(level_index: Int, before: [Attempt], after: [Attempt]) -> Bool {
+spec fn changes_only(level_index: Int, before: [Attempt], after: [Attempt]) -> Bool {
   after.size == before.size
     and every at, attempt in before { at == level_index or after[at] == attempt }
 }

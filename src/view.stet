@@ -1,7 +1,7 @@
 // What the screen shows, and what each key does.
 import extra/term_ui as ui
 import extra/tui { Run, Style }
-import ./app { App }
+import ./app { App, loses_no_score }
 import ./campaign { recipes }
 import ./dialogs
 import ./keypad
@@ -14,6 +14,9 @@ const screen_height = 24
 
 // This runs again after every key, so it changes the state only inside a key's handler.
 pub fn show(edit state: App) {
+  // App's claims cover its methods. This also covers a key that replaces the whole state.
+  claim loses_no_score(old state.attempts, state.attempts)
+
   ui.with_size((columns, rows) => {
     if columns < screen_width or rows < screen_height {
       ui.text(
