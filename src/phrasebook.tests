@@ -44,3 +44,22 @@ pub fn fits(description: Str, robot: Robot) -> Bool {
     names.has(known.name) == (words == known.wanted)
   })
 }
+
+// Splits a broadcast such as "SEND BACK red" into whether it recalls, and whom it describes.
+pub fn read_broadcast(words: Str) -> (Bool, Text) {
+  if words.strip_prefix("RECALL ") is some(description) { return (true, description.trim()) }
+  description = words.strip_prefix("SEND BACK ") else panic("\"{words}\" has no order")
+  (false, description.trim())
+}
+
+// What a player types to send a broadcast such as "SEND BACK red, outside aisle 4".
+pub fn keys_to_send(broadcast: Str) -> Text {
+  (is_recall, description) = read_broadcast(broadcast)
+  var keys: Text = if is_recall { "" } else { "\t" }
+  for words in conditions_in(description) {
+    known = look_up(words)
+    keys.add("{known.key}".repeat(if words == known.wanted { 1 } else { 2 }))
+  }
+
+  keys + "\r"
+}

@@ -1,6 +1,7 @@
 // A Session runs the view with no terminal.
 import ./generator { generate_levels }
 import ./hints
+import ./phrasebook { conditions_in, keys_to_send, read_broadcast }
 import ./radio { Broadcast }
 import ./robots
 import ./samples { has, recall_level, send_back_level }
@@ -165,6 +166,57 @@ test "h gives the solution away a condition at a time, and then starts over" {
   expect screen_after("hhhh") == screen_after("h")
   expect screen_after("nhh").contains("Hint: step 2 of 2 is SEND BACK in aisle 4")
   expect not screen_after("hn").contains("Hint")
+}
+
+// A hint as it's worded on the screen, such as "Hint: step 1 of 2 is RECALL yellow, ?".
+type Hint { step: Int, step_count: Int, broadcast: Text }
+
+fn ask_for_hint(edit state: App) -> Hint {
+  screen = play(edit state, "h")
+  (_, some(rest)) = screen.cut_text("Hint: step ") else panic("there's no hint in {screen}")
+  (numbers, some(broadcast)) = rest.lines()[0].cut_text(" is ") else panic("it has no broadcast")
+  (step, some(step_count)) = numbers.cut_text(" of ") else panic("it has no count of steps")
+  Hint {
+    step: step.to_int() else panic("the step isn't a number"),
+    step_count: step_count.to_int() else panic("the count isn't a number"),
+    broadcast: broadcast.trim(),
+  }
+}
+
+// Asks until a broadcast has no ? left. Each hint has to fill in one, and change nothing else.
+fn ask_for_whole_step(edit state: App) -> Hint {
+  var hint = ask_for_hint(edit state)
+  (_, description) = read_broadcast(hint.broadcast)
+  expect conditions_in(description).count(words => words != "?") == 1
+  while hint.broadcast.cut('?') is (known, some(_)) {
+    next = ask_for_hint(edit state)
+    expect next.step == hint.step and next.step_count == hint.step_count
+    expect next.broadcast.starts_with(known)
+    expect next.broadcast.count("?") == hint.broadcast.count("?") - 1
+    hint = next
+  }
+
+  hint
+}
+
+// This player sees nothing but the screen.
+test "following the hints, as they're worded, wins every level on par" {
+  set_time_limit(120s)
+  seed = each(0..10)
+  var state = App.new(seed, generate_levels(seed))
+  for _ in recipes {
+    for step in 1..=10 {
+      hint = ask_for_whole_step(edit state)
+      expect hint.step == step
+      screen = play(edit state, keys_to_send(hint.broadcast))
+      expect screen.contains("Just those robots, and on par!") == (step == hint.step_count)
+      if step == hint.step_count { break }
+    }
+
+    _ = play(edit state, "\r")
+  }
+
+  expect play(edit state, "").contains("Every level won on par.")
 }
 
 test "every hint fits on the screen" {
