@@ -1,0 +1,193 @@
+// Types the same keys into the game and a plain model of it, and reads the screen after each one.
+import random
+import extra/term_ui as ui
+import ./app { App }
+import ./eyes { Cell, Sighting, cells_of, shade, sightings, text_of }
+import ./generator { generate_levels }
+import ./phrasebook { fits, keys_to_send, phrases }
+import ./plain_game { Floor, Message, PlainGame }
+import ./view
+import ./words { filter_text, order_text }
+
+type Screen = List<List<Cell>>
+
+// Where things are on a screen of 80 by 24.
+const radio_column = 53
+const verdict_row = 17
+const legend_row = 19
+const draft_row = 21
+const scores_column = 34
+
+type Match { state: App, session: ui.Session, model: PlainGame }
+
+fn Match.new(seed: Int, level_index: Size) -> Match {
+  levels = generate_levels(seed)
+  Match {
+    state: App.new(seed, levels, level_index),
+    session: ui.Session.new((80, 24)),
+    model: PlainGame.new(levels, level_index),
+  }
+}
+
+fn Match.screen_after(edit self, keys: Str) -> Screen {
+  @session.send_keys(keys, uses_alt: false)
+  cells_of(@session.render((edit provider) => with ui.View = edit provider {
+    view.show(edit @state)
+  }))
+}
+
+fn Match.play(edit self, keys: Str) {
+  for key in keys.chars {
+    var screen = @screen_after("{key}")
+    is_last_level = @model.at + 1 == @model.floors.size
+    if key == 's' or key == '\r' and @model.is_finished() and is_last_level {
+      expect_true_scores(screen, @model.floors)
+      screen = @screen_after("\x1b")
+    } else {
+      @model.press(key)
+    }
+
+    floor = @model.floor()
+    expect text_of(screen[0]).starts_with("Level {@model.at + 1}:")
+    expect_true_score(screen, floor)
+    expect_true_picture(screen, floor, @model.draft)
+    expect_true_radio(screen, floor)
+    expect_true_draft(screen, floor, @model.draft)
+  }
+}
+
+fn Match.solution_keys(self) -> Text {
+  @model.floor().level.solution
+    .map(sent => keys_to_send("{order_text(sent.order)} {filter_text(sent.filter)}"))
+    .join("")
+}
+
+fn expect_true_score(screen: Screen, floor: Floor) {
+  best: Text = if floor.best is some(score) { "   best {score}" } else { "" }
+  expect text_of(screen[0]).ends_with("conditions {floor.score()}   par {floor.level.par}{best}")
+
+  verdict = text_of(screen[verdict_row])
+  over_par = floor.score() - floor.level.par
+  expect verdict.contains("Just those robots") == floor.is_won()
+  if floor.is_won() {
+    expect over_par >= 0
+    expect verdict.contains(if over_par == 0 { "and on par!" } else { "but {over_par} over par" })
+    expect shade(screen[verdict_row][1].style.color) == if over_par == 0 { :green } else { :yellow }
+  }
+}
+
+fn expect_true_picture(screen: Screen, floor: Floor, draft: Message) {
+  roster = floor.level.roster
+  truth = List.filled_by(roster.size, at => Sighting {
+    robot: roster[at].robot,
+    is_faulty: roster[at].is_faulty,
+    is_gathered: floor.gathered[at],
+    is_matched: fits(draft.description(), roster[at].robot),
+  })
+
+  picture = screen[1..verdict_row].map(row => copy row[..radio_column])
+  expect sightings(picture) == truth.sorted_by(sighting => sighting.robot.aisle)
+}
+
+fn expect_true_radio(screen: Screen, floor: Floor) {
+  var faulty = 0, rightly = 0, wrongly = 0
+  for at, entry in floor.level.roster {
+    if entry.is_faulty { faulty += 1 }
+    if floor.gathered[at] {
+      if entry.is_faulty { rightly += 1 } else { wrongly += 1 }
+    }
+  }
+
+  panel = screen[2..verdict_row - 1].map(row => copy row[radio_column + 2..78])
+  expect text_of(panel[0]) == "✓ {rightly} of {faulty} faulty"
+  expect (shade(panel[0][0].style.color) is :green) == (rightly == faulty)
+  expect text_of(panel[1]) == "✗ {wrongly} healthy taken"
+  expect (shade(panel[1][0].style.color) is :red) == (wrongly > 0)
+
+  var log: Text = if floor.sent.is_empty() { "No broadcasts yet." } else { "" }
+  for at, message in floor.sent {
+    log.add("{at + 1} {message.order()} {message.description()}")
+  }
+
+  // Lines wrap, so the spaces are left out. A list that has a scroll bar shows just its end.
+  shown = panel[3..].map(row => text_of(row)).join("").replace(" ", "")
+  if shown.contains("┃") {
+    expect shown.ends_with("┃") and log.replace(" ", "").ends_with(shown.replace("┃", ""))
+    expect panel[3..].all(row => not text_of(row).trim_suffix("┃").is_blank())
+  } else {
+    expect shown == log.replace(" ", "")
+  }
+}
+
+fn expect_true_draft(screen: Screen, floor: Floor, draft: Message) {
+  whole = "{draft.order()}  {draft.description()}"
+  shown = text_of(screen[draft_row])
+  expect if whole.size <= 78 { shown == whole } else { whole.starts_with(shown.trim_suffix("…")) }
+
+  matched = floor.level.roster.filter(entry => fits(draft.description(), entry.robot))
+  faulty = matched.count(entry => entry.is_faulty)
+  healthy = matched.count(entry => not entry.is_faulty)
+  expect text_of(screen[draft_row + 1]).starts_with(
+    if matched.is_empty() {
+      "matches nobody."
+    } else {
+      "matches {faulty} faulty and {healthy} healthy"
+    }
+  )
+
+  legend = screen[legend_row] + screen[legend_row + 1]
+  for phrase in phrases {
+    expect text_of(legend).contains("+{phrase.name}") == draft.conditions.has(phrase.wanted)
+    expect text_of(legend).contains("-{phrase.name}") == draft.conditions.has(phrase.unwanted)
+  }
+
+  for at in 1..legend.size {
+    if legend[at - 1].char != ' ' { continue }
+    if legend[at].char == '+' { expect shade(legend[at].style.color) is :green }
+    if legend[at].char == '-' { expect shade(legend[at].style.color) is :red }
+  }
+}
+
+// The dialog has a line for each level, which ends with its par, its best and a rating.
+fn expect_true_scores(screen: Screen, floors: [Floor]) {
+  heading = screen.find_where(row => text_of(row).contains("par  best")) else panic("no scores")
+  for at, floor in floors {
+    par = floor.level.par
+    expected: List<Text> = match floor.best {
+      none => ["{par}", "-"]
+      some(best) => ["{par}", "{best}", if best == par { "★" } else { "+{best - par}" }]
+    }
+
+    line = text_of(screen[heading + 1 + at][scores_column..scores_column + 16])
+    expect line.words().list().join(" ") == expected.join(" ")
+  }
+
+  won = floors.count(floor => floor.best is not none)
+  summary = text_of(screen[heading + floors.size + 2])
+  expect summary.contains(if won < floors.size { "{won} of 12 levels" } else { "Every level" })
+}
+
+test "every level's screen is true through a win, undos, a second win and a restart" {
+  set_time_limit(120s)
+  var game = Match.new(1, each(0..12))
+  steps = game.model.floor().level.solution.size
+  game.play(game.solution_keys() + "u".repeat(steps) + "\x1b")
+  expect game.model.floor().sent.is_empty()
+  game.play("rb\r" + game.solution_keys())
+  expect game.model.floor().is_won()
+  game.play("xh")
+}
+
+test "the screen is true after every key of a long game" {
+  set_time_limit(120s)
+  seed = each(0..12)
+  var game = Match.new(seed, seed), rng = random.new(seed)
+  for _ in 0..150 {
+    game.play(match rng.below(20) {
+      0..=7 => "{phrases[rng.below(phrases.size)].key}".repeat(rng.between(1, 3))
+      8..=11 => "\r"
+      12 => "\x1b" + game.solution_keys()
+      else => "{Char("\t\tuu\x7f\x1bxhnps"[rng.below(11)])}"
+    })
+  }
+}
