@@ -3,12 +3,20 @@
 // It works backward. A robot obeys the last broadcast that it matched, so the last broadcast
 // settles all that it matches, and they have to be all faulty or all healthy. The one before it
 // only has to be right about the robots that are left, and so on.
+part proofs/solver
+
 import ./levels { Entry }
-import ./radio { Broadcast, Condition }
+import ./radio { Broadcast, Condition, describes }
 import ./robots { features }
 
 // A set of robots, with a bit for each position in the roster.
 type Group = u32
+
+const conditions: List<Condition> = features.map(feature => Condition { feature })
+  + features.map(feature => Condition { feature, is_wanted: false })
+
+// One condition, and the robots that meet it.
+type Single { condition: Condition, group: Group }
 
 // A group of robots, and the shortest filter that matches just them.
 type Selection { group: Group, filter: List<Condition> }
@@ -40,38 +48,92 @@ pub fn cheapest_plan(roster: [Entry], allows_send_back: Bool, budget: Int) -> Li
 }
 
 fn group_of(roster: [Entry], is_member: fn(Entry) -> Bool) -> Group {
+  require roster.size <= 32
+  claim every at in 0..32 {
+    has_bit32(result, at) == (at < roster.size and is_member(roster[at]))
+  }
+
   var group: Group = 0
   for position, entry in roster {
+    invariant every at in 0..32 {
+      has_bit32(group, at) == (at < position and is_member(roster[at]))
+    }
+
+    proof adds_member(group, position)
     if is_member(entry) { group |= Group(1) << position }
   }
 
   group
 }
 
-// Lists every group that a filter of at most `max_conditions` can match, shortest filters first.
-fn selections(roster: [Entry], max_conditions: Int) -> List<Selection> {
-  var singles = List<(Condition, Group)>()
-  for is_wanted in [true, false] {
-    for feature in features {
-      condition = Condition { feature, is_wanted }
-      singles.push((condition, group_of(roster, entry => condition.is_met_by(entry.robot))))
-    }
+// Lists every condition, with the robots that meet it.
+fn single_conditions(roster: [Entry]) -> List<Single> {
+  require roster.size <= 32
+  claim lists_conditions(result, roster)
+
+  var singles = List<Single>()
+  for condition in conditions {
+    group = group_of(roster, entry => condition.is_met_by(entry.robot))
+    singles.push(Single { condition, group })
   }
 
+  singles
+}
+
+// Lists every group that a filter of at most `max_conditions` can match, shortest filters first.
+fn selections(roster: [Entry], max_conditions: Int) -> List<Selection> {
+  require roster.size <= 32
+  claim every selection in result { selects(selection.group, selection.filter, roster) }
+  claim is_shortest_first(result)
+  claim covers_filters(result, roster, max_conditions)
+
+  singles = single_conditions(roster)
   everyone = group_of(roster, _ => true)
   var found: List<Selection> = [Selection { group: everyone, filter: [] }]
   var seen = Set.of([everyone]), next = 0
   while next < found.size and found[next].filter.size < max_conditions {
+    invariant 0 <= next <= found.size and found.size > 0
+    invariant found[0].filter.is_empty()
+    invariant every selection in found { selects(selection.group, selection.filter, roster) }
+    invariant is_shortest_first(found)
+    invariant if next < found.size {
+      every selection in found { selection.filter.size <= found[next].filter.size + 1 }
+    }
+
+    invariant every group in seen {
+      any selection in found { selection.group == group }
+    }
+
+    invariant every done in 0..next { has_narrowed(found, found[done], singles) }
+
     wider = copy found[next]
-    for (condition, members) in singles {
-      group = wider.group & members
+    spec before = found
+    for at, single in singles {
+      invariant before.is_prefix_of(found)
+      invariant every selection in found { selects(selection.group, selection.filter, roster) }
+      invariant is_shortest_first(found)
+      invariant every selection in found { selection.filter.size <= wider.filter.size + 1 }
+      invariant every group in seen {
+        any selection in found { selection.group == group }
+      }
+
+      invariant has_narrowed(found, wider, singles[..at])
+
+      group = wider.group & single.group
+      proof narrows(wider.group, wider.filter, single, roster)
       if group != 0 and not seen.has(group) {
         seen.add(group)
-        found.push(Selection { group, filter: wider.filter + [condition] })
+        found.push(Selection { group, filter: wider.filter + [single.condition] })
       }
     }
 
     next += 1
+  }
+
+  prove every filter: List<Condition> {
+    if filter.size <= max_conditions { covers(found, filter, roster) }
+  } by {
+    reaches_filter(found, singles, roster, max_conditions, filter)
   }
 
   found
