@@ -34,6 +34,18 @@ pub spec fn gathers_exactly(plan: [Broadcast], roster: [Entry]) -> Bool {
   every entry in roster { ends_gathered(plan, entry.robot) == entry.is_faulty }
 }
 
+// The plan uses only the kinds of broadcast that are allowed.
+pub spec fn is_allowed(plan: [Broadcast], allows_send_back: Bool) -> Bool {
+  allows_send_back or every broadcast in plan { broadcast.order is :recall }
+}
+
+// No plan at all, however many broadcasts it has, wins with so few conditions.
+pub spec fn needs_more_than(budget: Int, roster: [Entry], allows_send_back: Bool) -> Bool {
+  every plan: List<Broadcast> {
+    if is_allowed(plan, allows_send_back) and gathers_exactly(plan, roster) { cost(plan) > budget }
+  }
+}
+
 // This never looks at the level's own solution, so any plan that works is as good.
 pub fn wins(plan: [Broadcast], roster: [Entry]) -> Bool {
   claim result == gathers_exactly(plan, roster)

@@ -5,8 +5,8 @@
 // only has to be right about the robots that are left, and so on.
 part proofs/solver
 
-import ./levels { Entry }
-import ./radio { Broadcast, Condition, describes }
+import ./levels { Entry, gathers_exactly, is_allowed, needs_more_than }
+import ./radio { Broadcast, Condition, cost, describes, ends_gathered }
 import ./robots { features }
 
 // A set of robots, with a bit for each position in the roster.
@@ -27,20 +27,42 @@ type Search {
   allows_send_back: Bool,
   // The largest budget that's known to be too small to settle each group.
   too_small: Map<Group, Int> = Map(),
+  roster: ProofOnly<List<Entry>>,
+  max_budget: ProofOnly<Int>,
 }
+  claim @roster.size <= 32 and has_the_faulty(@faulty, @roster)
+  claim lists_filters(@selections, @roster, @max_budget)
+  claim every group, budget in @too_small {
+    is_too_small(budget, group, @roster, @allows_send_back)
+  }
 
 // Returns none if every winning plan has more conditions than the budget.
 pub fn cheapest_plan(roster: [Entry], allows_send_back: Bool, budget: Int) -> List<Broadcast>? {
   require roster.size <= 32
+  claim if result is some(plan) {
+    gathers_exactly(plan, roster)
+      and is_allowed(plan, allows_send_back)
+      and cost(plan) <= budget
+      and needs_more_than(cost(plan) - 1, roster, allows_send_back)
+  } else {
+    needs_more_than(budget, roster, allows_send_back)
+  }
 
   everyone = group_of(roster, _ => true)
   var search = Search {
     selections: selections(roster, budget),
     faulty: group_of(roster, entry => entry.is_faulty),
     allows_send_back,
+    roster: proof_only(roster),
+    max_budget: proof_only(budget),
   }
 
+  proof settling_everyone_wins(everyone, roster)
   for spent in 0..=budget {
+    invariant search.roster == roster and search.max_budget == budget
+    invariant search.allows_send_back == allows_send_back
+    invariant needs_more_than(spent - 1, roster, allows_send_back)
+
     if search.settle(everyone, spent) is some(plan) { return plan }
   }
 
@@ -83,9 +105,7 @@ fn single_conditions(roster: [Entry]) -> List<Single> {
 // Lists every group that a filter of at most `max_conditions` can match, shortest filters first.
 fn selections(roster: [Entry], max_conditions: Int) -> List<Selection> {
   require roster.size <= 32
-  claim every selection in result { selects(selection.group, selection.filter, roster) }
-  claim is_shortest_first(result)
-  claim covers_filters(result, roster, max_conditions)
+  claim lists_filters(result, roster, max_conditions)
 
   singles = single_conditions(roster)
   everyone = group_of(roster, _ => true)
@@ -141,19 +161,46 @@ fn selections(roster: [Entry], max_conditions: Int) -> List<Selection> {
 
 // Returns broadcasts that leave each robot in `unsettled` where it belongs, within the budget.
 fn Search.settle(edit self, unsettled: Group, budget: Int) -> List<Broadcast>? {
+  proved require 0 <= budget <= @max_budget and is_within(unsettled, @roster)
+  claim identical(self, Search { ..old self, too_small: @too_small })
+  claim if result is some(plan) {
+    settles(plan, unsettled, @roster)
+      and is_allowed(plan, @allows_send_back)
+      and cost(plan) <= budget
+  } else {
+    is_too_small(budget, unsettled, @roster, @allows_send_back)
+  }
+
+  proof splits(unsettled, @faulty)
+
   // Healthy robots start where they belong, and recalling everyone is free.
   if (unsettled & @faulty) == 0 { return [] }
   if (unsettled & ~@faulty) == 0 { return [Broadcast { order: :recall, filter: [] }] }
   if @too_small.get(unsettled) is some(tried) and budget <= tried { return none }
 
   for at in 0..@selections.size {
+    invariant identical(self, Search { ..old self, too_small: @too_small })
+    invariant every tried in @selections[..at] {
+      is_dead_end(tried, budget, unsettled, @faulty, @roster, @allows_send_back)
+    }
+
     price = @selections[at].filter.size
     if price > budget { break }
     matched = @selections[at].group & unsettled
     order = @order_for(matched) else continue
+    proof splits(unsettled, matched)
     var plan = @settle(unsettled & ~matched, budget - price) else continue
+    proof goes_last(plan, @selections[at], order, unsettled, @faulty, @roster)
     plan.push(Broadcast { order, filter: @selections[at].filter })
     return plan
+  }
+
+  prove every plan: List<Broadcast> {
+    if is_allowed(plan, @allows_send_back) and settles(plan, unsettled, @roster) {
+      cost(plan) > budget
+    }
+  } by {
+    misses_no_plan(plan, @selections, budget, unsettled, @faulty, @roster, @allows_send_back)
   }
 
   @too_small[unsettled] = budget

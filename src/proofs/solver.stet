@@ -34,6 +34,12 @@ spec fn covers_filters(found: [Selection], roster: [Entry], max_conditions: Int)
   }
 }
 
+spec fn lists_filters(found: [Selection], roster: [Entry], max_conditions: Int) -> Bool {
+  (every selection in found { selects(selection.group, selection.filter, roster) })
+    and is_shortest_first(found)
+    and covers_filters(found, roster, max_conditions)
+}
+
 // Each group that one more condition makes of `wider` has been found.
 spec fn has_narrowed(found: [Selection], wider: Selection, singles: [Single]) -> Bool {
   every single in singles {
@@ -96,5 +102,144 @@ proof fn reaches_filter(
       narrows(wider.group, shorter, single, roster)
       prove has_narrowed(found, wider, singles)
     }
+  }
+}
+
+spec fn has_the_faulty(group: Group, roster: [Entry]) -> Bool {
+  every at in 0..32 {
+    has_bit32(group, at) == (at < roster.size and roster[at].is_faulty)
+  }
+}
+
+spec fn is_within(group: Group, roster: [Entry]) -> Bool {
+  every at in 0..32 {
+    if has_bit32(group, at) { at < roster.size }
+  }
+}
+
+// The plan leaves each robot of the group where it belongs, whatever it does to the others.
+spec fn settles(plan: [Broadcast], group: Group, roster: [Entry]) -> Bool {
+  every at, entry in roster {
+    if has_bit32(group, at) { ends_gathered(plan, entry.robot) == entry.is_faulty }
+  }
+}
+
+spec fn is_too_small(budget: Int, group: Group, roster: [Entry], allows_send_back: Bool) -> Bool {
+  every plan: List<Broadcast> {
+    if is_allowed(plan, allows_send_back) and settles(plan, group, roster) { cost(plan) > budget }
+  }
+}
+
+// If this selection can go last, it leaves too little of the budget for the other robots.
+spec fn is_dead_end(
+  last: Selection,
+  budget: Int,
+  unsettled: Group,
+  faulty: Group,
+  roster: [Entry],
+  allows_send_back: Bool,
+) -> Bool {
+  matched = last.group & unsettled
+  can_go_last =
+    matched != 0 and ((matched & ~faulty) == 0 or (matched & faulty) == 0 and allows_send_back)
+  if can_go_last and last.filter.size <= budget {
+    is_too_small(budget - last.filter.size, unsettled & ~matched, roster, allows_send_back)
+  } else {
+    true
+  }
+}
+
+proof fn splits(a: Group, b: Group) {
+  claim every at in 0..32 {
+    has_bit32(a & b, at) == (has_bit32(a, at) and has_bit32(b, at))
+  } by bits
+
+  claim every at in 0..32 {
+    has_bit32(a & ~b, at) == (has_bit32(a, at) and not has_bit32(b, at))
+  } by bits
+
+  claim ((a & b) == 0) == every at in 0..32 { not has_bit32(a & b, at) } by bits
+  claim ((a & ~b) == 0) == every at in 0..32 { not has_bit32(a & ~b, at) } by bits
+}
+
+proof fn settling_everyone_wins(everyone: Group, roster: [Entry]) {
+  require roster.size <= 32, selects(everyone, [], roster)
+  claim every plan: List<Broadcast> {
+    settles(plan, everyone, roster) == gathers_exactly(plan, roster)
+  }
+}
+
+// A broadcast that's right for all that it matches can follow a plan that's right for the rest.
+proof fn goes_last(
+  plan: [Broadcast],
+  last: Selection,
+  order: radio.Order,
+  unsettled: Group,
+  faulty: Group,
+  roster: [Entry],
+) {
+  require roster.size <= 32,
+    has_the_faulty(faulty, roster),
+    selects(last.group, last.filter, roster)
+  require settles(plan, unsettled & ~(last.group & unsettled), roster)
+  require (last.group & unsettled & (if order is :recall { ~faulty } else { faulty })) == 0
+  claim settles(plan + [Broadcast { order, filter: last.filter }], unsettled, roster)
+
+  splits(last.group, unsettled)
+  splits(last.group & unsettled, faulty)
+  splits(unsettled, last.group & unsettled)
+}
+
+// Take any plan that works. If its last broadcast matches no unsettled robot, it works without
+// that one. Otherwise a selection matches the same robots as cheaply, and that was a dead end.
+proof fn misses_no_plan(
+  plan: [Broadcast],
+  selections: [Selection],
+  budget: Int,
+  unsettled: Group,
+  faulty: Group,
+  roster: [Entry],
+  allows_send_back: Bool,
+) {
+  require plan.size <= 1 << 48
+  require roster.size <= 32, has_the_faulty(faulty, roster), (unsettled & faulty) != 0
+  require covers_filters(selections, roster, budget), is_within(unsettled, roster)
+  require every tried in selections {
+    is_dead_end(tried, budget, unsettled, faulty, roster, allows_send_back)
+  }
+
+  claim if is_allowed(plan, allows_send_back) and settles(plan, unsettled, roster) {
+    cost(plan) > budget
+  }
+
+  decreases plan.size
+
+  if not is_allowed(plan, allows_send_back) or not settles(plan, unsettled, roster) { return }
+  splits(unsettled, faulty)
+  last = plan.last() else return
+  earlier = plan[..plan.size - 1]
+  prove cost(plan) == cost(earlier) + last.filter.size and cost(earlier) >= 0
+  prove is_allowed(earlier, allows_send_back)
+  if last.filter.size > budget { return }
+  if every at, entry in roster {
+    not (has_bit32(unsettled, at) and describes(last.filter, entry.robot))
+  } {
+    prove settles(earlier, unsettled, roster)
+    misses_no_plan(earlier, selections, budget, unsettled, faulty, roster, allows_send_back)
+    return
+  }
+
+  prove covers(selections, last.filter, roster)
+  if selections.first_where(selection => {
+    selection.filter.size <= last.filter.size and selects(selection.group, last.filter, roster)
+  }) is some(same) {
+    matched = same.group & unsettled
+    splits(same.group, unsettled)
+    splits(matched, faulty)
+    splits(unsettled, matched)
+    prove matched != 0
+    prove if last.order is :recall { (matched & ~faulty) == 0 } else { (matched & faulty) == 0 }
+    prove settles(earlier, unsettled & ~matched, roster)
+    prove is_too_small(budget - same.filter.size, unsettled & ~matched, roster, allows_send_back)
   }
 }
