@@ -18,6 +18,9 @@ pub type Level {
 
 // The faulty robots are whichever ones the solution gathers, so it can't fail to work.
 pub fn Level.new(robots: [Robot], solution: [Broadcast]) -> Level {
+  claim result.roster.map(entry => entry.robot) == robots and result.solution == solution
+  claim result.allows_send_back == any broadcast in solution { broadcast.order is :send_back }
+
   Level {
     roster: marked(robots, solution),
     solution,
