@@ -248,6 +248,16 @@ fn quits_after(keys: Str) -> Bool {
   session.has_quit()
 }
 
+test "a terminal that's too small takes no key but q, which doesn't ask" {
+  var state = sample_game(), session = ui.Session.new(each((79, 24), (80, 23)))
+  screen = play(edit state, "y\r")
+  for (keys, has_quit) in [("b\ruxn", false), ("q", true)] {
+    session.send_keys(keys, uses_alt: false)
+    _ = session.render((edit provider) => with ui.View = edit provider { show(edit state) })
+    expect session.has_quit() == has_quit and play(edit state, "") == screen
+  }
+}
+
 test "q asks first if there's anything to lose" {
   expect quits_after(each("q", "?q", "y\rqq", "y\rsqq"))
   expect not quits_after(each("y\rq", "y\rnq", "yc44\rxq", "y\rsq", "y\rq\x1bq"))
