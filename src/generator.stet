@@ -38,7 +38,6 @@ fn generate(recipe: Recipe, edit rng: Rng) -> Level {
     solution = recipe.shapes.map(shape => random_broadcast(shape, edit rng))
     crew = hire(solution, recipe.per_aisle, edit rng) else continue
     level = Level.new(crew, solution)
-    proof spoiled_level(level, crew)
     if level.roster.count(entry => entry.is_faulty) >= min_faulty { return level }
   }
 }
@@ -69,21 +68,15 @@ fn hire(solution: [Broadcast], per_aisle: Size, edit rng: Rng) -> List<Robot>? {
 
   // More robots can't bring a shortcut back. These keep about two in five faulty, where they can.
   while applicants.find_where(robot => has_room(crew, robot, per_aisle)) is some(anyone) {
-    invariant spoils_shortcuts(crew, solution)
-
     needs_faulty = 5 * crew.count(robot => gathers(solution, robot)) < 2 * crew.size
     preferred = applicants.find_where(robot => {
       has_room(crew, robot, per_aisle) and gathers(solution, robot) == needs_faulty
     })
 
-    spec fewer = crew
     crew.push(applicants.remove(preferred else anyone))
-    proof stays_spoiled(fewer, crew, solution)
   }
 
-  spec in_order = crew
   rng.shuffle(edit crew)  // The order of hiring would give the spoilers away.
-  proof stays_spoiled(in_order, crew, solution)
   crew
 }
 
@@ -92,7 +85,6 @@ fn shortcut(crew: [Robot], solution: [Broadcast]) -> List<Broadcast>? {
   claim if result is none { spoils_shortcuts(crew, solution) }
 
   roster = marked(crew, solution)
-  proof agreeing_wins(crew, solution, roster)
   par = condition_count(solution)
   if only_recalls(solution) { return cheapest_plan(roster, false, par - 1) }
   cheapest_plan(roster, true, par - 1) else cheapest_plan(roster, false, par)

@@ -27,6 +27,7 @@ type Search {
   allows_send_back: Bool,
   // The largest budget that's known to be too small to settle each group.
   too_small: Map<Group, Int> = Map(),
+  // What the selections were made from.
   roster: ProofOnly<List<Entry>>,
   max_budget: ProofOnly<Int>,
 }
@@ -57,10 +58,8 @@ pub fn cheapest_plan(roster: [Entry], allows_send_back: Bool, budget: Int) -> Li
     max_budget: proof_only(budget),
   }
 
-  proof settling_everyone_wins(everyone, roster)
   for spent in 0..=budget {
-    invariant search.roster == roster and search.max_budget == budget
-    invariant search.allows_send_back == allows_send_back
+    // Every smaller budget has failed, so the first plan that's found is the cheapest.
     invariant needs_more_than(spent - 1, roster, allows_send_back)
 
     if search.settle(everyone, spent) is some(plan) { return plan }
@@ -77,11 +76,6 @@ fn group_of(roster: [Entry], is_member: fn(Entry) -> Bool) -> Group {
 
   var group: Group = 0
   for position, entry in roster {
-    invariant every at in 0..32 {
-      has_bit32(group, at) == (at < position and is_member(roster[at]))
-    }
-
-    proof adds_member(group, position)
     if is_member(entry) { group |= Group(1) << position }
   }
 
@@ -112,9 +106,6 @@ fn selections(roster: [Entry], max_conditions: Int) -> List<Selection> {
   var found: List<Selection> = [Selection { group: everyone, filter: [] }]
   var seen = Set.of([everyone]), next = 0
   while next < found.size and found[next].filter.size < max_conditions {
-    invariant 0 <= next <= found.size and found.size > 0
-    invariant found[0].filter.is_empty()
-    invariant every selection in found { selects(selection.group, selection.filter, roster) }
     invariant is_shortest_first(found)
     invariant if next < found.size {
       every selection in found { selection.filter.size <= found[next].filter.size + 1 }
@@ -127,15 +118,10 @@ fn selections(roster: [Entry], max_conditions: Int) -> List<Selection> {
     invariant every done in 0..next { has_narrowed(found, found[done], singles) }
 
     wider = copy found[next]
-    spec before = found
     for at, single in singles {
-      invariant before.is_prefix_of(found)
       invariant every selection in found { selects(selection.group, selection.filter, roster) }
       invariant is_shortest_first(found)
       invariant every selection in found { selection.filter.size <= wider.filter.size + 1 }
-      invariant every group in seen {
-        any selection in found { selection.group == group }
-      }
 
       invariant has_narrowed(found, wider, singles[..at])
 
@@ -171,15 +157,12 @@ fn Search.settle(edit self, unsettled: Group, budget: Int) -> List<Broadcast>? {
     is_too_small(budget, unsettled, @roster, @allows_send_back)
   }
 
-  proof splits(unsettled, @faulty)
-
   // Healthy robots start where they belong, and recalling everyone is free.
   if (unsettled & @faulty) == 0 { return [] }
   if (unsettled & ~@faulty) == 0 { return [Broadcast { order: :recall, filter: [] }] }
   if @too_small.get(unsettled) is some(tried) and budget <= tried { return none }
 
   for at in 0..@selections.size {
-    invariant identical(self, Search { ..old self, too_small: @too_small })
     invariant every tried in @selections[..at] {
       is_dead_end(tried, budget, unsettled, @faulty, @roster, @allows_send_back)
     }
@@ -188,7 +171,6 @@ fn Search.settle(edit self, unsettled: Group, budget: Int) -> List<Broadcast>? {
     if price > budget { break }
     matched = @selections[at].group & unsettled
     order = @order_for(matched) else continue
-    proof splits(unsettled, matched)
     var plan = @settle(unsettled & ~matched, budget - price) else continue
     proof goes_last(plan, @selections[at], order, unsettled, @faulty, @roster)
     plan.push(Broadcast { order, filter: @selections[at].filter })

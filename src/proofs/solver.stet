@@ -50,24 +50,9 @@ spec fn has_narrowed(found: [Selection], wider: Selection, singles: [Single]) ->
   }
 }
 
-proof fn adds_member(group: Group, position: Int) {
-  require 0 <= position < 32
-  claim every at in 0..32 {
-    has_bit32(group | (Group(1) << position), at) == (has_bit32(group, at) or at == position)
-  } by bits
-}
-
-proof fn intersects(a: Group, b: Group) {
-  claim every at in 0..32 {
-    has_bit32(a & b, at) == (has_bit32(a, at) and has_bit32(b, at))
-  } by bits
-}
-
 proof fn narrows(group: Group, filter: [Condition], single: Single, roster: [Entry]) {
   require selects(group, filter, roster), selects(single.group, [single.condition], roster)
   claim selects(group & single.group, filter + [single.condition], roster)
-
-  intersects(group, single.group)
 }
 
 // Any filter is built by adding one condition at a time, and the search took each of those steps.
@@ -91,15 +76,13 @@ proof fn reaches_filter(
   last = filter.last() else return
   shorter = filter[..filter.size - 1]
   reaches_filter(found, singles, roster, max_conditions, shorter)
-  prove filter == shorter + [last]
-  prove any single in singles { single.condition == last }
   if singles.first_where(single => single.condition == last) is some(single) {
     if selects(0, shorter, roster) {
       narrows(0, shorter, single, roster)
     } else if found.first_where(selection => {
       selection.filter.size <= shorter.size and selects(selection.group, shorter, roster)
     }) is some(wider) {
-      narrows(wider.group, shorter, single, roster)
+      // The search added this same condition to `wider`.
       prove has_narrowed(found, wider, singles)
     }
   }
@@ -162,13 +145,6 @@ proof fn splits(a: Group, b: Group) {
   claim ((a & ~b) == 0) == every at in 0..32 { not has_bit32(a & ~b, at) } by bits
 }
 
-proof fn settling_everyone_wins(everyone: Group, roster: [Entry]) {
-  require roster.size <= 32, selects(everyone, [], roster)
-  claim every plan: List<Broadcast> {
-    settles(plan, everyone, roster) == gathers_exactly(plan, roster)
-  }
-}
-
 // A broadcast that's right for all that it matches can follow a plan that's right for the rest.
 proof fn goes_last(
   plan: [Broadcast],
@@ -184,10 +160,6 @@ proof fn goes_last(
   require settles(plan, unsettled & ~(last.group & unsettled), roster)
   require (last.group & unsettled & (if order is :recall { ~faulty } else { faulty })) == 0
   claim settles(plan + [Broadcast { order, filter: last.filter }], unsettled, roster)
-
-  splits(last.group, unsettled)
-  splits(last.group & unsettled, faulty)
-  splits(unsettled, last.group & unsettled)
 }
 
 // Take any plan that works. If its last broadcast matches no unsettled robot, it works without
@@ -215,7 +187,6 @@ proof fn misses_no_plan(
   decreases plan.size
 
   if not is_allowed(plan, allows_send_back) or not settles(plan, unsettled, roster) { return }
-  splits(unsettled, faulty)
   last = plan.last() else return
   earlier = plan[..plan.size - 1]
   prove cost(plan) == cost(earlier) + last.filter.size and cost(earlier) >= 0
@@ -224,22 +195,18 @@ proof fn misses_no_plan(
   if every at, entry in roster {
     not (has_bit32(unsettled, at) and describes(last.filter, entry.robot))
   } {
-    prove settles(earlier, unsettled, roster)
     misses_no_plan(earlier, selections, budget, unsettled, faulty, roster, allows_send_back)
     return
   }
 
-  prove covers(selections, last.filter, roster)
   if selections.first_where(selection => {
     selection.filter.size <= last.filter.size and selects(selection.group, last.filter, roster)
   }) is some(same) {
     matched = same.group & unsettled
-    splits(same.group, unsettled)
     splits(matched, faulty)
-    splits(unsettled, matched)
-    prove matched != 0
-    prove if last.order is :recall { (matched & ~faulty) == 0 } else { (matched & faulty) == 0 }
     prove settles(earlier, unsettled & ~matched, roster)
+
+    // So the earlier broadcasts cost more than this one leaves for them.
     prove is_too_small(budget - same.filter.size, unsettled & ~matched, roster, allows_send_back)
   }
 }
