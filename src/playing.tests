@@ -163,8 +163,16 @@ fn expect_true_scores(screen: Screen, floors: [Floor]) {
   }
 
   won = floors.count(floor => floor.best is not none)
-  summary = text_of(screen[heading + floors.size + 2])
-  expect summary.contains(if won < floors.size { "{won} of 12 levels" } else { "Every level" })
+  over_par = floors.sum(floor => (floor.best else floor.level.par) - floor.level.par)
+  summary: Text = if won < floors.size {
+    " {won} of {floors.size} levels won."
+  } else if over_par > 0 {
+    "Every level won, {over_par} over par in all."
+  } else {
+    "Every level won on par."
+  }
+
+  expect text_of(screen[heading + floors.size + 2]).contains(summary)
 }
 
 test "every level's screen is true through a win, undos, a second win and a restart" {
@@ -176,6 +184,19 @@ test "every level's screen is true through a win, undos, a second win and a rest
   game.play("rb\r" + game.solution_keys())
   expect game.model.floor().is_won()
   game.play("xh")
+}
+
+test "the scores are true as every level is won over par, and then on par" {
+  set_time_limit(120s)
+  var game = Match.new(2, 0)
+  for at in 0..12 {
+    nobody = "rb" + "123".first_bytes(at % 4) + "\r"
+    game.play(nobody + game.solution_keys() + "s\r")
+  }
+
+  expect game.model.floors.all(floor => floor.best is some(best) and best >= floor.level.par + 2)
+  for _ in 0..12 { game.play("x" + game.solution_keys() + "sp") }
+  expect game.model.floors.all(floor => floor.best == floor.level.par)
 }
 
 test "the screen is true after every key of a long game" {
