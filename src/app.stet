@@ -49,6 +49,7 @@ spec fn changes_only(level_index: Int, before: [Attempt], after: [Attempt]) -> B
 pub fn App.new(seed: Int, levels: [Level], level_index: Size = 0) -> App {
   require level_index < levels.size
   claim result.attempts.map(attempt => attempt.level) == levels
+  claim every attempt in result.attempts { attempt.plan.is_empty() and attempt.best_plan is none }
 
   App { seed, attempts: levels.map(level => Attempt.new(level)), level_index }
 }
