@@ -18,7 +18,8 @@
 5. My score is the number of conditions that I broadcast. My best is one that I really won with,
    and it never gets worse.
 6. Undo puts every robot back where it was before the last broadcast.
-7. The screen tells the truth about which robots are faulty, matched and gathered.
+7. The screen tells the truth about which robots are faulty, matched and gathered, in its words and
+   its colors as well as its characters.
 
 ## Other rules
 - A level has 12 to 24 robots, no two alike, and at least three of them are faulty.

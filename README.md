@@ -64,24 +64,36 @@ number of conditions in the solution that the level was generated from.
 
 ## What's proved
 
+The proofs are about calls that return. None of them rules out a panic, or a loop that never ends.
+
 - A broadcast moves every robot that it describes, and no others. No robot is gathered unless a
   recall described it.
 - A level counts as won exactly when the gathered robots are the faulty ones, whichever broadcasts
   did it.
 - Every level has a solution that wins it with par conditions, using only the kinds of broadcast
   that it allows. A broadcast is refused only if it sends robots back in a level that doesn't allow
-  that.
-- The score is the number of conditions that were broadcast. A best score comes from broadcasts
-  that won. Sending a winning broadcast records its score unless the best is as good, and no
-  broadcast, undo or restart makes the best worse.
-- Undo removes the last broadcast and no other.
+  that, and the one that you're building is never of that kind.
+- Nothing beats par, in any level of any seed, and a level that allows sending back can't be won on
+  par without it. The generator checks this for every level as it makes it, with a solver that's
+  proved to miss no plan. That it ever finds a level that passes is only tested.
+- The score is the number of conditions that were broadcast. A game starts with no best scores.
+  Sending a winning broadcast records its score unless the best is as good. A best changes only to
+  the score of broadcasts that are out and have won.
+- No key loses a level's best score, makes it worse or changes the puzzle. This proof covers all of
+  the code that reads the keys, and trusts the terminal library's own claims.
+- No action changes a level other than the one on the screen, and only sending, undoing and
+  restarting change its broadcasts. Sending adds the one that you built, undo takes back the last
+  and no other, and a restart leaves none. Which key does which action is only tested.
 
 ## What's only tested
 
-- That nothing beats par, and that levels 8 to 12 can't be won on par without sending robots back.
-  The generator checks both for each level with a solver. That solver is tested against a plain
-  one, on rosters of up to ten robots and on generated levels of up to par 5.
 - That the generator finishes. It draws again until a level is good enough, and 6,000 seeds each
   took about a tenth of a second or less for all twelve levels.
-- The keys and the screen. One test reads the picture back and compares it with the roster, another
-  types in every level's solution, and test/run.stet plays the built program.
+- Each level's size and par, that no two of its robots are alike and at least three are faulty, and
+  that sending back starts at level 8. These are tried on 25 seeds.
+- The keys and the screen. src/playing.tests types the same keys into the game and a plain model of
+  it. After each key it reads back every robot, with its paint, tint and dimming, and the header,
+  the radio, the filter, the legend and the verdict. It reads the scores whenever they open.
+- The words. Each condition's wording is compared with what it matches, for every possible robot.
+- The hints. Typing what they say wins every level of ten seeds on par.
+- The options, the other dialogs and quitting. test/run.stet also plays the built program.
