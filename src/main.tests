@@ -2,6 +2,7 @@
 import sockets { FakeSignals }
 import system { FakeEnv, FakeLog, FakeStdin, FakeStdout }
 import unix { FakeTerminal }
+import extra/tui
 
 with Env = FakeEnv.new(),
   Log = FakeLog.new(),
@@ -56,4 +57,25 @@ test "a level that doesn't exist is refused" {
   run_as_written()
   Env.arguments = ["--level", each("0", "13")]
   expect main() == 2 and Log.lines.any(line => line.contains("from 1 to {level_count}"))
+}
+
+const leave_full_screen = "\x1b[?1049l"
+
+// Runs the game until the keys that are scheduled have been typed, and returns its last screen.
+fn last_screen(seed: Int, level: Int) -> Text {
+  Env.arguments = ["--seed", "{seed}", "--level", "{level}"]
+  Stdin.after(1m, "\x03")
+  expect main() == 130
+  var pane = tui.Pane.new(80, 24, 0)
+  _ = pane.push(Stdout.out.cut_bytes(leave_full_screen).0)
+  pane.frame(0).text()
+}
+
+test "Esc drops the filter, and a key that's right behind it starts the next" {
+  run_as_written()
+  Stdin.after(1s, "y")
+  Stdin.after(2s, "\x1b")
+  Stdin.after(2s + 20ms, "r")
+  Stdin.after(3s, "\r")
+  expect last_screen(seed: 1, level: 1).contains("1 RECALL red")
 }
