@@ -79,3 +79,63 @@ test "Esc drops the filter, and a key that's right behind it starts the next" {
   Stdin.after(3s, "\r")
   expect last_screen(seed: 1, level: 1).contains("1 RECALL red")
 }
+
+// The keys that don't end the game, and what a terminal sends for each.
+table Keystroke | key: tui.Key | bytes: Str {
+  yellow        | :char('y')   | "y"
+  aisle         | :char('4')   | "4"
+  undo          | :char('u')   | "u"
+  restart       | :char('x')   | "x"
+  hint          | :char('h')   | "h"
+  next          | :char('n')   | "n"
+  scores        | :char('s')   | "s"
+  help          | :char('?')   | "?"
+  enter         | :enter       | "\r"
+  tab           | :tab         | "\t"
+  backspace     | :backspace   | "\x7f"
+  escape        | :escape      | "\x1b"
+  up            | :up          | "\x1b[A"
+  down          | :down        | "\x1b[B"
+}
+
+// How long after the key before it a key arrives.
+table Pace | gap: Duration {
+  together | 0ms
+  quick    | 20ms
+  slow     | 1s
+}
+
+type Typing = List<(Pace, Keystroke)> where it.size <= 20
+
+// The view is handed each key as an event here, with no terminal in between to lose it.
+fn screen_for_keys(seed: Int, level: Int, keys: [tui.Key]) -> Text {
+  var app = App.new(seed, generate_levels(seed), level - 1), session = ui.Session.new((80, 24))
+  for key in keys { session.send_event(:key(key, :plain)) }
+  session.render((edit provider) => with ui.View = edit provider { view.show(edit app) }).text()
+}
+
+fn expect_every_key_to_count(typing: [(Pace, Keystroke)]) {
+  var time = 1s
+  for (pace, stroke) in typing {
+    time += pace.gap
+    Stdin.after(time, stroke.bytes)
+  }
+
+  keys = typing.map(((_, stroke)) => stroke.key)
+  expect last_screen(seed: 1, level: 8) == screen_for_keys(seed: 1, level: 8, keys)
+}
+
+test "every key counts once, however fast it's typed" (typing: Typing) {
+  run_as_written()
+  set_time_limit(120s)
+  expect_every_key_to_count(typing)
+}
+
+test "every key counts once, even if it arrives with any other" {
+  run_as_written()
+  set_time_limit(120s)
+  start: List<(Pace, Keystroke)> = [(:slow, :aisle), (:slow, :enter), (:slow, :yellow)]
+  expect_every_key_to_count(
+    start + [(:slow, each(Keystroke.all)), (:together, each(Keystroke.all))]
+  )
+}
