@@ -30,3 +30,5 @@
 - Hints cost nothing, but the scores say how many were asked for. After the last, they start over.
 - q asks first if there's a broadcast or a score to lose. Ctrl-C never asks, and nor does q on a
   terminal that's too small to show the game.
+- Every key counts, however soon it follows another. Terminals send Alt and a key as Esc and that
+  key, so the game takes it as those two.
