@@ -139,3 +139,10 @@ test "every key counts once, even if it arrives with any other" {
     start + [(:slow, each(Keystroke.all)), (:together, each(Keystroke.all))]
   )
 }
+
+test "Backspace drops a condition on a terminal that sends it as Ctrl-H" {
+  run_as_written()
+  Stdin.after(1s, "yd")
+  Stdin.after(2s, "\x08")
+  expect last_screen(seed: 1, level: 1).contains("RECALL  yellow\n")
+}
