@@ -80,7 +80,7 @@ test "Esc drops the filter, and a key that's right behind it starts the next" {
   expect last_screen(seed: 1, level: 1).contains("1 RECALL red")
 }
 
-// The keys that don't end the game, and what a terminal sends for each.
+// Keys that don't end the game, with a row for each way that terminals send them.
 table Keystroke | key: tui.Key | bytes: Str {
   yellow        | :char('y')   | "y"
   aisle         | :char('4')   | "4"
@@ -96,6 +96,10 @@ table Keystroke | key: tui.Key | bytes: Str {
   escape        | :escape      | "\x1b"
   up            | :up          | "\x1b[A"
   down          | :down        | "\x1b[B"
+  keypad_enter  | :enter       | "\x1bOM"
+  ctrl_h        | :backspace   | "\x08"
+  keypad_up     | :up          | "\x1bOA"
+  keypad_down   | :down        | "\x1bOB"
 }
 
 // How long after the key before it a key arrives.
@@ -129,6 +133,17 @@ test "every key counts once, however fast it's typed" (typing: Typing) {
   run_as_written()
   set_time_limit(120s)
   expect_every_key_to_count(typing)
+}
+
+test "every key does its job, whichever way the terminal sends it" {
+  run_as_written()
+
+  // With a filter begun and a long list of broadcasts scrolled up, any key changes the screen.
+  start = List.filled(20, Keystroke.enter) + [Keystroke.up, :yellow]
+  strokes = start + [each(Keystroke.all)]
+  expect screen_for_keys(seed: 1, level: 8, strokes.map(stroke => stroke.key))
+    != screen_for_keys(seed: 1, level: 8, start.map(stroke => stroke.key))
+  expect_every_key_to_count(strokes.map(stroke => (Pace.slow, stroke)))
 }
 
 test "every key counts once, even if it arrives with any other" {
