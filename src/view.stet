@@ -60,7 +60,11 @@ fn commands(edit state: App) {
     state.switch_order()
   }
 
-  if ui.is_pressed(:backspace) { state.drop_last_condition() }
+  // Some terminals send Ctrl-H for Backspace.
+  if ui.is_pressed(:backspace) or ui.is_pressed(:char('h'), mods: :ctrl) {
+    state.drop_last_condition()
+  }
+
   if ui.is_pressed(:escape) { state.clear_draft() }
   if ui.is_pressed(:char('u'), help: "undo") { state.undo() }
   if ui.is_pressed(:char('x')) { state.restart() }
