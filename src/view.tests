@@ -237,6 +237,10 @@ test "s shows the seed, and each level's par, best score and hints" {
   expect screen.contains(" 2 Narrow it down      2     -")
 }
 
+test "the scores count the hints of a level that isn't won yet" {
+  expect screen_after("hhs").contains(" 1 First call          3     -       2 hints")
+}
+
 test "the scores follow the last level" {
   expect screen_after("2\r1rrw\r\ry\r\t4\r\r").contains("Every level won, 1 over par in all.")
 }
