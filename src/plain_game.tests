@@ -19,6 +19,7 @@ pub data Floor {
   sent: List<Message> = [],
   snapshots: List<List<Bool>> = [],  // who was gathered before each broadcast
   best: Int? = none,
+  hints: Int = 0,
 }
 
 fn Floor.new(level: Level) -> Floor { Floor { level, gathered: level.roster.map(_ => false) } }
@@ -64,12 +65,17 @@ pub fn PlainGame.press(edit self, key: Char) {
       @floors[@at].gathered = @floors[@at].snapshots.pop() else panic("there's no snapshot")
     }
     'x' => {
-      @floors[@at] = Floor { ..Floor.new(@floor().level), best: @floor().best }
+      @floors[@at] = Floor {
+        ..Floor.new(@floor().level),
+        best: @floor().best,
+        hints: @floor().hints,
+      }
+
       @draft = Message {}
     }
     'n' => @visit(@at + 1)
     'p' => @visit(@at - 1)
-    'h' => {}
+    'h' => if not @floor().is_won() { @floors[@at].hints += 1 }
     else => @press_trait(key)
   }
 }

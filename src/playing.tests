@@ -17,6 +17,7 @@ const verdict_row = 17
 const legend_row = 19
 const draft_row = 21
 const scores_column = 34
+const scores_edge = 68
 
 type Match { state: App, session: ui.Session, model: PlainGame }
 
@@ -148,17 +149,20 @@ fn expect_true_draft(screen: Screen, floor: Floor, draft: Message) {
   }
 }
 
-// The dialog has a line for each level, which ends with its par, its best and a rating.
+// The dialog has a line for each level, which ends with its par, its best, a rating and its hints.
 fn expect_true_scores(screen: Screen, floors: [Floor]) {
   heading = screen.find_where(row => text_of(row).contains("par  best")) else panic("no scores")
   for at, floor in floors {
     par = floor.level.par
-    expected: List<Text> = match floor.best {
+    var expected: List<Text> = match floor.best {
       none => ["{par}", "-"]
       some(best) => ["{par}", "{best}", if best == par { "★" } else { "+{best - par}" }]
     }
 
-    line = text_of(screen[heading + 1 + at][scores_column..scores_column + 16])
+    if floor.hints == 1 { expected.push("1 hint") }
+    if floor.hints > 1 { expected.push("{floor.hints} hints") }
+
+    line = text_of(screen[heading + 1 + at][scores_column..scores_edge])
     expect line.words().list().join(" ") == expected.join(" ")
   }
 
@@ -197,6 +201,12 @@ test "the scores are true as every level is won over par, and then on par" {
   expect game.model.floors.all(floor => floor.best is some(best) and best >= floor.level.par + 2)
   for _ in 0..12 { game.play("x" + game.solution_keys() + "sp") }
   expect game.model.floors.all(floor => floor.best == floor.level.par)
+}
+
+test "the scores count every hint, before a win and after it" {
+  set_time_limit(120s)
+  var game = Match.new(3, each(0..12))
+  game.play("shshs" + game.solution_keys() + "shsxhsnhsphs")
 }
 
 test "the screen is true after every key of a long game" {
