@@ -66,15 +66,18 @@ fn scores(edit state: App) {
 fn score_line(index: Size, attempt: Attempt) -> Text {
   par = attempt.level.par
   line = "{index + 1}".pad_start(2) + " " + recipes[index].title.pad_end(17) + "{par}".pad_start(4)
-  best = attempt.best() else return line + "     -"
-  rating: Text = if best > par { "+{best - par}" } else { "★" }
+  (best, rating): (Text, Text) = match attempt.best() {
+    none => ("-", "")
+    some(score) => ("{score}", if score > par { "+{score - par}" } else { "★" })
+  }
+
   hints: Text = if attempt.hints_taken > 0 {
     attempt.hints_taken.with_noun("hint", "hints")
   } else {
     ""
   }
 
-  line + "{best}".pad_start(6) + "  " + rating.pad_end(5) + hints
+  line + best.pad_start(6) + "  " + rating.pad_end(5) + hints
 }
 
 fn summary(attempts: [Attempt]) -> Text {
