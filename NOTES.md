@@ -8,6 +8,8 @@
   "recall everyone, then send some back" is a fair answer.
 - **Should progress be saved?** SPEC.md doesn't ask for it, so the game touches no files. Every
   level is open from the start instead, and a seed brings the same warehouses back.
+- **Should Esc switch back to RECALL?** Here it starts the whole broadcast again. It could drop just
+  the conditions, so that a player who mistypes a SEND BACK doesn't have to press Tab again.
 
 ## Rules that must always hold
 1. A broadcast moves every robot that matches it, and no others.

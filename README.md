@@ -52,7 +52,8 @@ Nothing is saved. The same seed gives the same levels, and the scores show which
 | the same key again | Twice rules the trait out ("not red"), and three times drops it |
 | Enter | Broadcasts the filter, or goes on after a win |
 | Tab | Switches between RECALL and SEND BACK, from level 8 |
-| Backspace, Esc | Drop the last condition, or all of them |
+| Backspace | Drops the last condition |
+| Esc | Drops them all, and switches back to RECALL |
 | `u`, `x` | Undo a broadcast, restart the level |
 | ↑ ↓ | Scroll a long list of broadcasts |
 | `n`, `p` | Next level, previous level |

@@ -17,7 +17,8 @@ const keys: List<(Text, Text)> = [
   ("(again)", "twice rules a trait out, and three times drops it"),
   ("Enter", "broadcast the filter"),
   ("Tab", "switch between RECALL and SEND BACK, in later levels"),
-  ("Backspace", "drop the last condition. Esc drops them all"),
+  ("Backspace", "drop the last condition"),
+  ("Esc", "drop them all, and switch back to RECALL"),
   ("u  x", "undo a broadcast, restart the level"),
   ("↑ ↓", "scroll a long list of broadcasts"),
   ("n  p", "next level, previous level"),

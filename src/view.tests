@@ -95,6 +95,11 @@ test "Tab switches to sending back, in the levels that allow it" {
   expect screen_after("n\r\tyy\r\t4\r").contains("on par!")
 }
 
+test "Esc switches back to RECALL, and Backspace doesn't" {
+  expect screen_after("n\ty\x1b") == screen_after("n")
+  expect screen_after("n\ty\x7f\x7f") == screen_after("n\t")
+}
+
 test "u takes a broadcast back to be changed, and x starts again" {
   expect screen_after("ny\r\t3\ru") == screen_after("ny\r\t3")
   expect screen_after("ny\r\t4\ru").contains("conditions 1   par 2   best 2")
