@@ -10,6 +10,9 @@
   level is open from the start instead, and a seed brings the same warehouses back.
 - **Should Esc switch back to RECALL?** Here it starts the whole broadcast again. It could drop just
   the conditions, so that a player who mistypes a SEND BACK doesn't have to press Tab again.
+- **Should q ask first on a terminal that's too small?** Here it doesn't. A player who shrinks the
+  window during a game and presses q, as the screen suggests, loses every score, and may never have
+  seen the seed. The question could be shown as plain text instead.
 
 ## Rules that must always hold
 1. A broadcast moves every robot that matches it, and no others.
@@ -30,6 +33,7 @@
   conditions don't count.
 - Each level keeps its broadcasts while you visit another. A filter that wasn't sent is dropped.
 - Hints cost nothing, but the scores say how many were asked for. After the last, they start over.
+  There are none while the level is won.
 - q asks first if there's a broadcast or a score to lose. Ctrl-C never asks, and nor does q on a
   terminal that's too small to show the game.
 - Every key counts, however soon it follows another. Terminals send Alt and a key as Esc and that

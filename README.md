@@ -80,8 +80,8 @@ The proofs are about calls that return. None of them rules out a panic, or a loo
 - The score is the number of conditions that were broadcast. A game starts with no best scores.
   Sending a winning broadcast records its score unless the best is as good. A best changes only to
   the score of broadcasts that are out and have won.
-- No key loses a level's best score, makes it worse or changes the puzzle. This proof covers all of
-  the code that reads the keys, and trusts the terminal library's own claims.
+- Until you quit, no key loses a level's best score, makes it worse or changes the puzzle. This
+  proof covers all of the code that handles the keys, and trusts the terminal library's own claims.
 - No action changes a level other than the one on the screen, and only sending, undoing and
   restarting change its broadcasts. Sending adds the one that you built, undo takes back the last
   and no other, and a restart leaves none. Which key does which action is only tested.
@@ -95,6 +95,8 @@ The proofs are about calls that return. None of them rules out a panic, or a loo
 - The keys and the screen. src/playing.tests types the same keys into the game and a plain model of
   it. After each key it reads back every robot, with its paint, tint and dimming, and the header,
   the radio, the filter, the legend and the verdict. It reads the scores whenever they open.
+- That keys reach the game. src/main.tests types them fast and slowly, and in each of the ways that
+  terminals send Enter, Backspace and the arrows.
 - The words. Each condition's wording is compared with what it matches, for every possible robot.
 - The hints. Typing what they say wins every level of ten seeds on par.
 - The options, the other dialogs and quitting. test/run.stet also plays the built program.
