@@ -40,6 +40,10 @@ pub spec fn loses_no_score(before: [Attempt], after: [Attempt]) -> Bool {
   }
 }
 
+pub spec fn has_nothing_to_lose(attempts: [Attempt]) -> Bool {
+  every attempt in attempts { attempt.plan.is_empty() and attempt.best_plan is none }
+}
+
 // Nothing changes in any level but this one.
 spec fn changes_only(level_index: Int, before: [Attempt], after: [Attempt]) -> Bool {
   after.size == before.size

@@ -1,7 +1,7 @@
 // The boxes that open over the game.
 import extra/term_ui as ui
 import extra/tui { Style }
-import ./app { App }
+import ./app { App, has_nothing_to_lose }
 import ./attempts { Attempt }
 import ./campaign { recipes }
 
@@ -105,5 +105,8 @@ fn way_out(edit state: App) {
 }
 
 pub fn ask_to_quit(edit state: App) {
+  claim (ui.quit called) == (old state.dialog == :quit or has_nothing_to_lose(old state.attempts))
+  claim ui.quit called or state.dialog == :quit
+
   if state.has_progress() and state.dialog != :quit { state.dialog = :quit } else { ui.quit() }
 }

@@ -38,7 +38,17 @@ fn Floor.send(edit self, message: Message) {
   if @is_won() { @best = min(@score(), @best else @score()) }
 }
 
-pub data PlainGame { floors: List<Floor>, at: Size, draft: Message = Message {} }
+pub type Page = warehouse | help | scores
+
+pub data PlainGame {
+  floors: List<Floor>,
+  at: Size,
+  draft: Message = Message {},
+  page: Page = :warehouse,
+  is_too_small: Bool = false,
+  is_asking: Bool = false,  // whether to quit
+  has_quit: Bool = false,
+}
 
 pub fn PlainGame.new(levels: [Level], at: Size) -> PlainGame {
   PlainGame { floors: levels.map(level => Floor.new(level)), at }
@@ -49,9 +59,32 @@ pub fn PlainGame.floor(self) -> read Floor { @floors[@at] }
 // Whether Enter would go on to the next level, and not send anything.
 pub fn PlainGame.is_finished(self) -> Bool { @floor().is_won() and @draft == Message {} }
 
-// The model has no dialogs, so don't give it a key that opens one.
+pub fn PlainGame.has_something_to_lose(self) -> Bool {
+  @floors.any(floor => floor.sent.size > 0 or floor.best is not none)
+}
+
+pub fn PlainGame.resize(edit self, columns: Int, rows: Int) {
+  @is_too_small = columns < 80 or rows < 24
+}
+
 pub fn PlainGame.press(edit self, key: Char) {
   match key {
+    'q' if @is_asking or not @has_something_to_lose() => @has_quit = true
+    'q' => {
+      @is_asking = true
+      if not @is_too_small { @page = :warehouse }
+    }
+    '\r' | '\x1b' if @is_asking => @is_asking = false
+    _ if @is_asking or @is_too_small => {}
+    _ if @page is :warehouse => @press_in_warehouse(key)
+    '\r' | '\x1b' => @page = :warehouse
+    else => {}
+  }
+}
+
+fn PlainGame.press_in_warehouse(edit self, key: Char) {
+  match key {
+    '\r' if @is_finished() and @at + 1 == @floors.size => @page = :scores
     '\r' if @is_finished() => @visit(@at + 1)
     '\r' => {
       message = replace(edit @draft, Message {})
@@ -76,6 +109,8 @@ pub fn PlainGame.press(edit self, key: Char) {
     'n' => @visit(@at + 1)
     'p' => @visit(@at - 1)
     'h' => if not @floor().is_won() { @floors[@at].hints += 1 }
+    's' => @page = :scores
+    '?' => @page = :help
     else => @press_trait(key)
   }
 }

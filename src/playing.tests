@@ -4,8 +4,10 @@ import extra/term_ui as ui
 import ./app { App }
 import ./eyes { Cell, Sighting, cells_of, shade, sightings, text_of }
 import ./generator { generate_levels }
+import ./levels { Level }
 import ./phrasebook { fits, keys_to_send, phrases }
 import ./plain_game { Floor, Message, PlainGame }
+import ./samples { recall_level, send_back_level }
 import ./view
 import ./words { filter_text, order_text }
 
@@ -22,7 +24,10 @@ const scores_edge = 68
 type Match { state: App, session: ui.Session, model: PlainGame }
 
 fn Match.new(seed: Int, level_index: Size) -> Match {
-  levels = generate_levels(seed)
+  Match.of(seed, generate_levels(seed), level_index)
+}
+
+fn Match.of(seed: Int, levels: [Level], level_index: Size) -> Match {
   Match {
     state: App.new(seed, levels, level_index),
     session: ui.Session.new((80, 24)),
@@ -30,30 +35,47 @@ fn Match.new(seed: Int, level_index: Size) -> Match {
   }
 }
 
-fn Match.screen_after(edit self, keys: Str) -> Screen {
-  @session.send_keys(keys, uses_alt: false)
+fn Match.screen(edit self) -> Screen {
   cells_of(@session.render((edit provider) => with ui.View = edit provider {
     view.show(edit @state)
   }))
 }
 
+fn Match.press(edit self, key: Char) {
+  @session.send_keys("{key}", uses_alt: false)
+  @model.press(key)
+  @expect_true_screen()
+}
+
+fn Match.resize(edit self, columns: Int, rows: Int) {
+  @session.resize((columns, rows))
+  @model.resize(columns, rows)
+  @expect_true_screen()
+}
+
+// The scores are closed again whenever they open.
 fn Match.play(edit self, keys: Str) {
   for key in keys.chars {
-    var screen = @screen_after("{key}")
-    is_last_level = @model.at + 1 == @model.floors.size
-    if key == 's' or key == '\r' and @model.is_finished() and is_last_level {
-      expect_true_scores(screen, @model.floors)
-      screen = @screen_after("\x1b")
-    } else {
-      @model.press(key)
-    }
+    @press(key)
+    if @model.page is :scores { @press('\x1b') }
+  }
+}
 
-    floor = @model.floor()
-    expect text_of(screen[0]).starts_with("Level {@model.at + 1}:")
-    expect_true_score(screen, floor)
-    expect_true_picture(screen, floor, @model.draft)
-    expect_true_radio(screen, floor)
-    expect_true_draft(screen, floor, @model.draft)
+fn Match.expect_true_screen(edit self) {
+  screen = @screen()
+  expect @session.has_quit() == @model.has_quit
+  if @model.has_quit { return }
+
+  text = screen.map(row => text_of(row)).join("\n")
+  expect text.contains("Quit?") == @model.is_asking
+  expect text.contains("enlarge") == (@model.is_too_small and not @model.is_asking)
+  if @model.is_asking {
+    expect text.contains("--level {@model.at + 1} --seed {@state.seed}")
+  } else if not @model.is_too_small {
+    expect text.contains("How to play") == (@model.page is :help)
+    expect text.contains("Scores for seed") == (@model.page is :scores)
+    if @model.page is :scores { expect_true_scores(screen, @model.floors) }
+    if @model.page is :warehouse { expect_true_game(screen, @model) }
   }
 }
 
@@ -61,6 +83,15 @@ fn Match.solution_keys(self) -> Text {
   @model.floor().level.solution
     .map(sent => keys_to_send("{order_text(sent.order)} {filter_text(sent.filter)}"))
     .join("")
+}
+
+fn expect_true_game(screen: Screen, model: PlainGame) {
+  floor = model.floor()
+  expect text_of(screen[0]).starts_with("Level {model.at + 1}:")
+  expect_true_score(screen, floor)
+  expect_true_picture(screen, floor, model.draft)
+  expect_true_radio(screen, floor)
+  expect_true_draft(screen, floor, model.draft)
 }
 
 fn expect_true_score(screen: Screen, floor: Floor) {
@@ -220,5 +251,54 @@ test "the screen is true after every key of a long game" {
       12 => "\x1b" + game.solution_keys()
       else => "{Char("\t\tuu\x7f\x1bxhnps"[rng.below(11)])}"
     })
+  }
+}
+
+fn sample_match() -> Match { Match.of(42, [recall_level(), send_back_level()], 0) }
+
+// Presses a key. Whatever the model says, that mustn't lose anything without a warning.
+fn Match.press_unless_over(edit self, key: Char) {
+  if @model.has_quit { return }
+  was_warned = @screen().any(row => text_of(row).contains("Quit?"))
+  @press(key)
+  if @session.has_quit() { expect was_warned or not @model.has_something_to_lose() }
+}
+
+test "any key does the right thing on any screen, whatever there is to lose" {
+  set_time_limit(120s)
+  var game = sample_match()
+
+  // Nothing, a filter, a broadcast, or just a score. Then perhaps a filter in the next level.
+  game.play(each("", "y", "y\r", "yc44\rx") + each("", "n\tr"))
+  for key in each("", "?", "s").chars { game.press(key) }
+
+  // | shrinks the terminal, and + enlarges it.
+  for step in each("", "q", "|", "|q", "q|", "|q+", "q|+").chars {
+    match step {
+      '|' => game.resize(79, 24)
+      '+' => game.resize(80, 24)
+      else => game.press_unless_over(step)
+    }
+  }
+
+  game.press_unless_over(each('q', '\r', '\x1b', 'x'))
+  game.resize(80, 24)
+}
+
+test "the screen is true, and nothing is lost unasked, as the terminal changes size" {
+  set_time_limit(120s)
+  keys = "qqq\r\r\r\x1b\x1b\x1b\t\x7fyc4uxhnps?"
+  sizes = [(80, 24), (80, 24), (80, 24), (79, 24), (80, 23), (40, 6), (200, 10), (50, 60)]
+  var game = sample_match(), rng = random.new(each(0..8))
+  for _ in 0..400 {
+    if game.model.has_quit { game = sample_match() }
+    match rng.below(10) {
+      0 | 1 => {
+        (columns, rows) = sizes[rng.below(sizes.size)]
+        game.resize(columns, rows)
+      }
+      2 => for key in "x{game.solution_keys()}".chars { game.press(key) }
+      else => game.press_unless_over(Char(keys[rng.below(keys.size)]))
+    }
   }
 }

@@ -17,6 +17,9 @@ pub fn show(edit state: App) {
   // App's claims cover its methods. This also covers a key that replaces the whole state.
   claim loses_no_score(old state.attempts, state.attempts)
 
+  // No screen has a way out of its own.
+  claim never uses ui.quit except [dialogs.ask_to_quit]
+
   ui.with_size((columns, rows) => {
     if columns < screen_width or rows < screen_height {
       ui.text(
