@@ -10,9 +10,6 @@
   level is open from the start instead, and a seed brings the same warehouses back.
 - **Should Esc switch back to RECALL?** Here it starts the whole broadcast again. It could drop just
   the conditions, so that a player who mistypes a SEND BACK doesn't have to press Tab again.
-- **Should q ask first on a terminal that's too small?** Here it doesn't. A player who shrinks the
-  window during a game and presses q, as the screen suggests, loses every score, and may never have
-  seen the seed. The question could be shown as plain text instead.
 
 ## Rules that must always hold
 1. A broadcast moves every robot that matches it, and no others.
@@ -25,6 +22,9 @@
 6. Undo puts every robot back where it was before the last broadcast.
 7. The screen tells the truth about which robots are faulty, matched and gathered, in its words and
    its colors as well as its characters.
+8. One press of q never loses a broadcast or a score, unless the question was already on the screen.
+9. Resizing the terminal, and asking to quit and then backing out, change no broadcast, filter or
+   score.
 
 ## Other rules
 - A level has 12 to 24 robots, no two alike, and at least three of them are faulty.
@@ -34,7 +34,11 @@
 - Each level keeps its broadcasts while you visit another. A filter that wasn't sent is dropped.
 - Hints cost nothing, but the scores say how many were asked for. After the last, they start over.
   There are none while the level is won.
-- q asks first if there's a broadcast or a score to lose. Ctrl-C never asks, and nor does q on a
-  terminal that's too small to show the game.
+- q asks first if any level has a broadcast or a score to lose. A second q quits with status 0, and
+  Esc or Enter withdraws the question. It stays open through a resize. Ctrl-C never asks.
+- On a terminal that's too small, the question replaces the request to enlarge it. It fits in 40 by
+  6, and a smaller terminal shows as much as fits. No key reaches the hidden game.
+- q closes the help or the scores if they're on the screen. If they're hidden because the terminal
+  is too small, they're still open after you back out.
 - Every key counts, however soon it follows another. Terminals send Alt and a key as Esc and that
   key, so the game takes it as those two.

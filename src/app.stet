@@ -5,7 +5,7 @@ import ./levels { Level }
 import ./radio { Broadcast, Condition, cost }
 import ./robots { Feature }
 
-pub type Dialog = help | scores | quit
+pub type Dialog = help | scores
 
 pub type App {
   pub readonly seed: Int,  // what the levels were generated from
@@ -13,6 +13,7 @@ pub type App {
   pub readonly level_index: Size,
   pub readonly draft: Broadcast = Broadcast {},  // the broadcast that's being put together
   pub dialog: Dialog? = none,
+  pub is_asking_to_quit: Bool = false,  // This covers any dialog, and shows at any size.
 } where level_index < attempts.size
   // So Enter is never refused.
   claim @draft.order is :recall or @attempts[@level_index].level.allows_send_back
@@ -42,6 +43,11 @@ pub spec fn loses_no_score(before: [Attempt], after: [Attempt]) -> Bool {
 
 pub spec fn has_nothing_to_lose(attempts: [Attempt]) -> Bool {
   every attempt in attempts { attempt.plan.is_empty() and attempt.best_plan is none }
+}
+
+// Everything is the same, apart from whether the player is being asked about quitting.
+pub spec fn is_same_game(before: App, after: App) -> Bool {
+  after == App { ..before, is_asking_to_quit: after.is_asking_to_quit }
 }
 
 // Nothing changes in any level but this one.

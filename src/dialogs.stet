@@ -1,7 +1,7 @@
 // The boxes that open over the game.
 import extra/term_ui as ui
 import extra/tui { Style }
-import ./app { App, has_nothing_to_lose }
+import ./app { App, has_nothing_to_lose, is_same_game }
 import ./attempts { Attempt }
 import ./campaign { recipes }
 
@@ -26,11 +26,11 @@ const keys: List<(Text, Text)> = [
 ]
 
 pub fn show(edit state: App) {
+  if state.is_asking_to_quit { return confirm_quit(edit state) }
   dialog = state.dialog else return
   match dialog {
     :help => help(edit state)
     :scores => scores(edit state)
-    :quit => confirm_quit(edit state)
   }
 }
 
@@ -89,24 +89,56 @@ fn summary(attempts: [Attempt]) -> Text {
   "Every level won on par. Not a word wasted!"
 }
 
-// A player who has typed q by mistake, next to w and 1, would otherwise lose every score.
-fn confirm_quit(edit state: App) {
-  ui.dialog("quit", "Quit?", gap: 1, () => {
-    ui.text("Scores aren't saved. To return to this level:")
-    ui.text("--level {state.level_index + 1} --seed {state.seed}", style: Style { bold: true })
-    way_out(edit state)
-  })
-}
-
 fn way_out(edit state: App) {
-  if ui.is_pressed(:escape, help: "back") or ui.is_pressed(:enter) { state.dialog = none }
-  if ui.is_pressed(:char('q'), help: "quit") { ask_to_quit(edit state) }
+  if is_back_pressed() { state.dialog = none }
+  if ui.is_pressed(:char('q'), help: "quit") {
+    state.dialog = none
+    ask_to_quit(edit state)
+  }
+
   ui.key_help()
 }
 
-pub fn ask_to_quit(edit state: App) {
-  claim (ui.quit called) == (old state.dialog == :quit or has_nothing_to_lose(old state.attempts))
-  claim ui.quit called or state.dialog == :quit
+fn is_back_pressed() -> Bool {
+  ui.is_pressed(:escape, help: "back") or ui.is_pressed(:enter)
+}
 
-  if state.has_progress() and state.dialog != :quit { state.dialog = :quit } else { ui.quit() }
+// A player who has typed q by mistake, next to w and 1, would otherwise lose every score.
+pub fn ask_to_quit(edit state: App) {
+  claim (ui.quit called) == (old state.is_asking_to_quit or has_nothing_to_lose(old state.attempts))
+  claim ui.quit called or state.is_asking_to_quit
+  claim is_same_game(old state, state)
+
+  if state.has_progress() and not state.is_asking_to_quit {
+    state.is_asking_to_quit = true
+  } else {
+    ui.quit()
+  }
+}
+
+fn confirm_quit(edit state: App) {
+  claim is_same_game(old state, state)
+
+  ui.dialog("quit", "Quit?", gap: 1, () => {
+    ui.text("Scores aren't saved. To return to this level:")
+    ui.text(options_to_return(state), style: Style { bold: true })
+    take_answer(edit state)
+    ui.key_help()
+  })
+}
+
+// This fits in 40 by 6. A smaller terminal cuts off the end, so the keys come early.
+pub fn confirm_quit_without_box(edit state: App) {
+  ui.text(
+    "Quit? Scores aren't saved. q quits, and Esc or Enter cancels. To return here:\n"
+      + options_to_return(state)
+  )
+  take_answer(edit state)
+}
+
+fn options_to_return(state: App) -> Text { "--level {state.level_index + 1} --seed {state.seed}" }
+
+fn take_answer(edit state: App) {
+  if is_back_pressed() { state.is_asking_to_quit = false }
+  if ui.is_pressed(:char('q'), help: "quit") { ask_to_quit(edit state) }
 }

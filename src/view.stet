@@ -1,7 +1,7 @@
 // What the screen shows, and what each key does.
 import extra/term_ui as ui
 import extra/tui { Run, Style }
-import ./app { App, loses_no_score }
+import ./app { App, is_same_game, loses_no_score }
 import ./campaign { recipes }
 import ./dialogs
 import ./keypad
@@ -22,15 +22,20 @@ pub fn show(edit state: App) {
 
   ui.with_size((columns, rows) => {
     if columns < screen_width or rows < screen_height {
-      ui.text(
-        "Please enlarge the terminal to {screen_width} by {screen_height}, or press q to quit."
-      )
-      if ui.is_pressed(:char('q')) { ui.quit() }
+      too_small(edit state)
     } else {
       margin = ((columns - screen_width) / 2, (rows - screen_height) / 2)
       ui.column(height: :fill, padding: margin, () => game(edit state))
     }
   })
+}
+
+fn too_small(edit state: App) {
+  claim is_same_game(old state, state)
+
+  if state.is_asking_to_quit { return dialogs.confirm_quit_without_box(edit state) }
+  ui.text("Please enlarge the terminal to {screen_width} by {screen_height}, or press q to quit.")
+  if ui.is_pressed(:char('q')) { dialogs.ask_to_quit(edit state) }
 }
 
 fn game(edit state: App) {
@@ -48,7 +53,10 @@ fn game(edit state: App) {
   keypad.show(edit state)
   draft_lines(state)
   commands(edit state)
-  if state.dialog is none { ui.row(padding: (1, 0), () => ui.key_help()) }
+  if state.dialog is none and not state.is_asking_to_quit {
+    ui.row(padding: (1, 0), () => ui.key_help())
+  }
+
   dialogs.show(edit state)
 }
 

@@ -257,10 +257,10 @@ fn quits_after(keys: Str) -> Bool {
   session.has_quit()
 }
 
-test "a terminal that's too small takes no key but q, which doesn't ask" {
+test "a terminal that's too small takes no key but q and the answers to its question" {
   var state = sample_game(), session = ui.Session.new(each((79, 24), (80, 23)))
   screen = play(edit state, "y\r")
-  for (keys, has_quit) in [("b\ruxn", false), ("q", true)] {
+  for (keys, has_quit) in [("b\ruxn", false), ("qb\x1b", false), ("quxn\r\r", false)] {
     session.send_keys(keys, uses_alt: false)
     _ = session.render((edit provider) => with ui.View = edit provider { show(edit state) })
     expect session.has_quit() == has_quit and play(edit state, "") == screen
@@ -271,4 +271,36 @@ test "q asks first if there's anything to lose" {
   expect quits_after(each("q", "?q", "y\rqq", "y\rsqq"))
   expect not quits_after(each("y\rq", "y\rnq", "yc44\rxq", "y\rsq", "y\rq\x1bq"))
   expect screen_after("y\rnq").contains("--level 2 --seed 42")
+}
+
+fn game_at_last_level(seed: Int) -> App {
+  App.new(seed, List.filled(recipes.size, recall_level()), recipes.size - 1)
+}
+
+const question = "Quit? Scores aren't saved. q quits, and Esc or Enter cancels. To return here:"
+
+test "the whole question fits in 40 by 6, for any seed" {
+  seed = each(0, 999_999, Int.max_value(), Int.min_value())
+  var state = game_at_last_level(seed)
+  _ = play(edit state, "y\r")
+  screen = play(edit state, "q", each((40, 6), (79, 6), (40, 24), (80, 23)))
+  expect screen.words().list().join(" ") == "{question} --level 12 --seed {seed}"
+  expect screen.lines().has("--level 12 --seed {seed}")
+}
+
+test "a terminal of any size asks, and shows as much of the question as fits" {
+  (columns, rows) = (each(0, 1, 6, 13, 39), each(0, 1, 2, 5))
+  var state = game_at_last_level(Int.min_value())
+  _ = play(edit state, "y\r")
+  screen = play(edit state, "q", (columns, rows))
+  expect state.is_asking_to_quit
+
+  // Words may be split, so the spaces are left out.
+  whole = "{question} --level 12 --seed {Int.min_value()}".replace(" ", "")
+  shown = screen.words().list().join("")
+  expect shown == whole or whole.starts_with(shown.trim_suffix("…"))
+  if columns >= 6 and rows >= 1 {
+    expect shown.starts_with("Quit?")
+    expect shown == whole or screen.lines().count(line => not line.is_blank()) == rows
+  }
 }
