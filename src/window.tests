@@ -88,3 +88,31 @@ test "q on a small terminal quits at once if there's nothing to lose" with scena
     expect window.exit_code_after("q") == 0
   })
 }
+
+test "Esc drops a mistyped condition, and the broadcast still sends back" with scenarios {
+  play_in_window("--seed 1 --level 8", (edit window) => {
+    expect window.press("\r\tr\x1b").contains("SEND BACK  everyone")
+    screen = window.press("y\r")
+    expect screen.contains("2 SEND BACK yellow") and screen.contains("RECALL  everyone")
+    expect screen.contains("4 of 4 faulty") and screen.contains("12 healthy taken")
+  })
+}
+
+test "Esc closes a dialog, then drops the conditions, and then switches to RECALL" with scenarios {
+  play_in_window("--seed 1 --level 8", (edit window) => {
+    expect window.press("\tr?").contains("How to play")
+    screen = window.press("\x1b")
+    expect not screen.contains("How to play") and screen.contains("SEND BACK  red")
+    expect window.press("\x1b").contains("SEND BACK  everyone")
+    expect window.press("\x1b").contains("RECALL  everyone")
+  })
+}
+
+test "after a win, Esc twice drops a SEND BACK, and Enter goes on" with scenarios {
+  play_in_window("--seed 1 --level 8", (edit window) => {
+    won = window.press("\r" + "\te\r" + "r\r" + "\t33\r")
+    expect won.contains("4 SEND BACK") and won.contains("conditions 3   par 3   best 3")
+    expect window.press("\tr\x1b\x1b\r").contains("Level 9:")
+    expect window.press("p") == won
+  })
+}
