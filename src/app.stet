@@ -23,6 +23,12 @@ pub type App {
   claim every method except [send_draft, undo, restart] {
     every at, attempt in old @attempts { @attempts[at].plan == attempt.plan }
   }
+  // Nothing else switches a broadcast that has conditions between recalling and sending back.
+  claim every method except [switch_order, send_draft, undo, restart] {
+    @draft.order == old @draft.order
+      or (old @draft.filter).is_empty()
+      or @level_index != old @level_index
+  }
 
 // Every level stays the same puzzle, and its best score changes only by a better win.
 spec fn keeps_scores(before: [Attempt], after: [Attempt]) -> Bool {

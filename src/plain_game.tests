@@ -92,7 +92,8 @@ fn PlainGame.press_in_warehouse(edit self, key: Char) {
     }
     '\t' => if @floor().level.allows_send_back { @draft.is_recall = not @draft.is_recall }
     '\x7f' => _ = @draft.conditions.pop()
-    '\x1b' => @draft = Message {}
+    '\x1b' if @draft.conditions.size > 0 => @draft.conditions = []
+    '\x1b' => @draft.is_recall = true
     'u' => if @floors[@at].sent.pop() is some(last) {
       @draft = last
       @floors[@at].gathered = @floors[@at].snapshots.pop() else panic("there's no snapshot")

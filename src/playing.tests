@@ -248,7 +248,7 @@ test "the screen is true after every key of a long game" {
     game.play(match rng.below(20) {
       0..=7 => "{phrases[rng.below(phrases.size)].key}".repeat(rng.between(1, 3))
       8..=11 => "\r"
-      12 => "\x1b" + game.solution_keys()
+      12 => "\x1b\x1b" + game.solution_keys()
       else => "{Char("\t\tuu\x7f\x1bxhnps"[rng.below(11)])}"
     })
   }
@@ -301,4 +301,11 @@ test "the screen is true, and nothing is lost unasked, as the terminal changes s
       else => game.press_unless_over(Char(keys[rng.below(keys.size)]))
     }
   }
+}
+
+test "any key does the right thing to a recall or a send-back, however it was begun" {
+  set_time_limit(120s)
+  var game = sample_match()
+  game.play("ny\r" + each("", "\t") + each("", "r", "rr4") + each("", "\ru"))
+  game.play(each("\x1b", "\x7f", "\t", "\r", "r", "u", "x", "h", "n", "p", "s", "?\x1b", "q\x1b"))
 }
