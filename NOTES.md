@@ -8,8 +8,6 @@
   "recall everyone, then send some back" is a fair answer.
 - **Should progress be saved?** SPEC.md doesn't ask for it, so the game touches no files. Every
   level is open from the start instead, and a seed brings the same warehouses back.
-- **Should Esc switch back to RECALL?** Here it starts the whole broadcast again. It could drop just
-  the conditions, so that a player who mistypes a SEND BACK doesn't have to press Tab again.
 
 ## Rules that must always hold
 1. A broadcast moves every robot that matches it, and no others.
@@ -25,6 +23,7 @@
 8. One press of q never loses a broadcast or a score, unless the question was already on the screen.
 9. Resizing the terminal, and asking to quit and then backing out, change no broadcast, filter or
    score.
+10. An Esc that drops conditions never changes whether I'm recalling or sending back.
 
 ## Other rules
 - A level has 12 to 24 robots, no two alike, and at least three of them are faulty.
@@ -32,6 +31,8 @@
 - Undo makes the broadcast the current filter again, in place of any that was being built. Undone
   conditions don't count.
 - Each level keeps its broadcasts while you visit another. A filter that wasn't sent is dropped.
+- Sending, x and a change of level start a fresh RECALL. An Esc that closes a dialog does nothing
+  else.
 - Hints cost nothing, but the scores say how many were asked for. After the last, they start over.
   There are none while the level is won.
 - q asks first if any level has a broadcast or a score to lose. A second q quits with status 0, and

@@ -53,7 +53,7 @@ Nothing is saved. The same seed gives the same levels, and the scores show which
 | Enter | Broadcasts the filter, or goes on after a win |
 | Tab | Switches between RECALL and SEND BACK, from level 8 |
 | Backspace | Drops the last condition |
-| Esc | Drops them all, and switches back to RECALL |
+| Esc | Drops them all, and keeps RECALL or SEND BACK. With none to drop, switches back to RECALL |
 | `u`, `x` | Undo a broadcast, restart the level |
 | ↑ ↓ | Scroll a long list of broadcasts |
 | `n`, `p` | Next level, previous level |

@@ -82,7 +82,13 @@ pub fn App.cycle(edit self, feature: Feature) {
 
 pub fn App.drop_last_condition(edit self) { _ = @draft.filter.pop() }
 
-pub fn App.clear_draft(edit self) { @draft = Broadcast {} }
+// Drops the conditions, or if there are none, switches back to recalling.
+pub fn App.drop_conditions_or_order(edit self) {
+  claim @level_index == old @level_index and @draft.filter.is_empty()
+  claim if (old @draft.filter).is_empty() { @draft.order is :recall }
+
+  if @draft.filter.is_empty() { @draft.order = :recall } else { @draft.filter.clear() }
+}
 
 pub fn App.switch_order(edit self) {
   @draft.order = if @draft.order is :recall and @attempt().level.allows_send_back {
@@ -104,7 +110,7 @@ pub fn App.send_draft(edit self) {
     panic("the draft's order is one that the level allows")
   }
 
-  @clear_draft()
+  @draft = Broadcast {}
 }
 
 // The broadcast that's taken back becomes the draft, since it usually needs only a small change.
@@ -123,7 +129,7 @@ pub fn App.restart(edit self) {
   claim @level_index == old @level_index and @attempt().plan.is_empty()
 
   @attempts[@level_index].restart()
-  @clear_draft()
+  @draft = Broadcast {}
 }
 
 pub fn App.take_hint(edit self) { @attempts[@level_index].take_hint() }
@@ -158,8 +164,8 @@ pub fn App.previous_level(edit self) {
 }
 
 fn App.go_to(edit self, level_index: Size) {
-  require level_index < @attempts.size
+  require level_index < @attempts.size, level_index != @level_index
 
-  @clear_draft()  // This comes first, since the new level may not allow the draft's order.
+  @draft = Broadcast {}
   @level_index = level_index
 }

@@ -18,7 +18,7 @@ const keys: List<(Text, Text)> = [
   ("Enter", "broadcast the filter"),
   ("Tab", "switch between RECALL and SEND BACK, in later levels"),
   ("Backspace", "drop the last condition"),
-  ("Esc", "drop them all, and switch back to RECALL"),
+  ("Esc", "drop them all, or if none, switch back to RECALL"),
   ("u  x", "undo a broadcast, restart the level"),
   ("↑ ↓", "scroll a long list of broadcasts"),
   ("n  p", "next level, previous level"),

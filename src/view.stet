@@ -76,7 +76,7 @@ fn commands(edit state: App) {
     state.drop_last_condition()
   }
 
-  if ui.is_pressed(:escape) { state.clear_draft() }
+  if ui.is_pressed(:escape) { state.drop_conditions_or_order() }
   if ui.is_pressed(:char('u'), help: "undo") { state.undo() }
   if ui.is_pressed(:char('x')) { state.restart() }
   if not state.attempt().is_won() and ui.is_pressed(:char('h'), help: "hint") { state.take_hint() }

@@ -95,8 +95,10 @@ test "Tab switches to sending back, in the levels that allow it" {
   expect screen_after("n\r\tyy\r\t4\r").contains("on par!")
 }
 
-test "Esc switches back to RECALL, and Backspace doesn't" {
-  expect screen_after("n\ty\x1b") == screen_after("n")
+test "Esc switches back to RECALL only if there's nothing to drop, and Backspace never does" {
+  expect screen_after("n\ty\x1b") == screen_after("n\t")
+  expect screen_after("n\ty\x1b\x1b") == screen_after("n")
+  expect screen_after("?").contains("drop them all, or if none, switch back to RECALL")
   expect screen_after("n\ty\x7f\x7f") == screen_after("n\t")
 }
 
