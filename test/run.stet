@@ -1,5 +1,5 @@
 // Types into the built program, PROGRAM, on a terminal of its own, and checks what it draws.
-// It wins the first level and the largest one.
+// It wins the first level and the largest one, and quits after the terminal has shrunk.
 import exec
 import net
 import tasks
@@ -17,11 +17,25 @@ const script: List<(Text, Text)> = [
   ("q", "--level 12 --seed 1"),
 ]
 
+// The same, once the terminal is 40 by 6.
+const small_script: List<(Text, Text)> = [
+  ("", "Quit? Scores aren't saved."),
+  ("\r", "Please enlarge"),
+  ("q", "--level 12 --seed 1"),
+]
+
 // Plays the program's output on `screen`, which is a terminal emulator, until that shows `text`.
 fn wait_for(terminal: net.Conn, edit screen: tui.Pane, text: Str) {
   while not screen.frame(0).text().contains(text) {
     output = tasks.limit_waits(10s, () => terminal.next()) catch _ { none }
     _ = screen.push(output else panic("it didn't show {text}, but {screen.frame(0).text()}"))
+  }
+}
+
+fn follow(steps: [(Text, Text)], terminal: net.Conn, edit screen: tui.Pane) {
+  for (keys, text) in steps {
+    terminal.add(keys.bytes)
+    wait_for(terminal, edit screen, text)
   }
 }
 
@@ -39,10 +53,11 @@ fn main() {
   :started(child) = exec.start(command, options) else panic("it didn't start")
   terminal = Exec.stream(child, :input) else panic("it has no terminal")
   var screen = tui.Pane.new(80, 24, 0)
-  for (keys, text) in script {
-    terminal.add(keys.bytes)
-    wait_for(terminal, edit screen, text)
-  }
+  follow(script, terminal, edit screen)
+
+  screen.resize(40, 6)
+  if Exec.resize(terminal, rows: 6, columns: 40) is not :done { panic("it wasn't resized") }
+  follow(small_script, terminal, edit screen)
 
   terminal.add("q".bytes)
 
