@@ -1,13 +1,7 @@
 # Notes
 
 ## Open questions
-- **Does the order of broadcasts matter?** SPEC.md says "any set of broadcasts", and also that some
-  send robots back. Here they go out one after another, so a robot obeys the last one that it
-  matched, and a later recall can fetch a robot that was sent back.
-- **May a filter have no conditions?** Here it may. It matches every robot and costs nothing, so
-  "recall everyone, then send some back" is a fair answer.
-- **Should progress be saved?** SPEC.md doesn't ask for it, so the game touches no files. Every
-  level is open from the start instead, and a seed brings the same warehouses back.
+None.
 
 ## Rules that must always hold
 1. A broadcast moves every robot that matches it, and no others.
@@ -27,6 +21,8 @@
 
 ## Other rules
 - A level has 12 to 24 robots, no two alike, and at least three of them are faulty.
+- Every level is open from the start.
+- A filter with no conditions is allowed in every level. It matches every robot and costs nothing.
 - A filter that contradicts itself can be broadcast. It moves nobody, and its conditions count.
 - Undo makes the broadcast the current filter again, in place of any that was being built. Undone
   conditions don't count.

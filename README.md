@@ -85,6 +85,12 @@ The proofs are about calls that return. None of them rules out a panic, or a loo
 - No action changes a level other than the one on the screen, and only sending, undoing and
   restarting change its broadcasts. Sending adds the one that you built, undo takes back the last
   and no other, and a restart leaves none. Which key does which action is only tested.
+- Dropping conditions, one or all, never switches between RECALL and SEND BACK. Esc's action drops
+  them all, and switches to RECALL if there were none.
+- Apart from Ctrl-C and signals, the game ends only when the question about quitting is open or no
+  level has a broadcast or a score. Asking, backing out and the keys of a terminal that's too small
+  change no broadcast, filter or score. That an open question is on the screen, and that it takes a
+  second q to answer it, are only tested.
 
 ## What's only tested
 
@@ -94,9 +100,11 @@ The proofs are about calls that return. None of them rules out a panic, or a loo
   that sending back starts at level 8. These are tried on 25 seeds.
 - The keys and the screen. src/playing.tests types the same keys into the game and a plain model of
   it. After each key it reads back every robot, with its paint, tint and dimming, and the header,
-  the radio, the filter, the legend and the verdict. It reads the scores whenever they open.
+  the radio, the filter, the legend and the verdict. It reads the scores whenever they open. It also
+  resizes the terminal, opens the dialogs and asks to quit, in any order.
 - That keys reach the game. src/main.tests types them fast and slowly, and in each of the ways that
   terminals send Enter, Backspace and the arrows.
 - The words. Each condition's wording is compared with what it matches, for every possible robot.
 - The hints. Typing what they say wins every level of ten seeds on par.
-- The options, the other dialogs and quitting. test/run.stet also plays the built program.
+- The options, the help, and that the question about quitting fits in 40 by 6. src/window.tests
+  plays the whole game in a simulated window, and test/run.stet plays the built program.
