@@ -18,6 +18,12 @@ None.
 9. Resizing the terminal, and asking to quit and then backing out, change no broadcast, filter or
    score.
 10. An Esc that drops conditions never changes whether I'm recalling or sending back.
+11. Unless I chose `--no-save` or the header said "NOT SAVED", I come back to the broadcasts, bests
+    and hints that I last saw, however the game ended, apart from what another window changed.
+12. A saved best never gets worse or goes missing, whatever another window does, and even if the
+    game is killed in the middle of saving.
+13. Every best that I'm shown really wins its level, whatever is in the save.
+14. A damaged save is never overwritten or removed, even if it's damaged while I play.
 
 ## Other rules
 - A level has 12 to 24 robots, no two alike, and at least three of them are faulty.
@@ -31,11 +37,23 @@ None.
   else.
 - Hints cost nothing, but the scores say how many were asked for. After the last, they start over.
   There are none while the level is won.
-- q asks first if any level has a broadcast or a score to lose. A second q quits with status 0, and
-  Esc or Enter withdraws the question. It stays open through a resize. Ctrl-C never asks.
+- q tries to save, and asks only if a broadcast or a best would still be lost. It doesn't ask for
+  hints, the level that I'm on, or an undo or a restart. A second q quits with status 0, and Esc or
+  Enter withdraws the question. It stays open through a resize. Ctrl-C never asks.
 - On a terminal that's too small, the question replaces the request to enlarge it. It fits in 40 by
   6, and a smaller terminal shows as much as fits. No key reaches the hidden game.
 - q closes the help or the scores if they're on the screen. If they're hidden because the terminal
   is too small, they're still open after you back out.
 - Every key counts, however soon it follows another. Terminals send Alt and a key as Esc and that
   key, so the game takes it as those two.
+- If a save is removed or damaged while I play, all that was in it counts as unsaved, and q notices
+  that. If its folder only can't be reached, what was saved there still counts as saved.
+- Standard error says why the game isn't saved after Ctrl-C or a signal, as it does after q.
+- A save also counts as failed if it has waited five seconds for another window's.
+- Between two windows, a change of broadcasts counts from when I made it, even if it's saved late.
+  The level that I'm on, and the latest seed, come from whichever window saved last.
+- Once the latest seed is forgotten, the one that was played before it is the latest. If the list of
+  recent seeds is lost, the latest is the one whose save was written last.
+- A damaged save can be the latest. A start with no options then exits with 1, and `--list` calls no
+  seed the latest. `--list` doesn't say "No saved games." if there's a damaged one.
+- A start that has no terminal saves nothing.
