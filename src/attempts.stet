@@ -1,6 +1,6 @@
 // The player's go at one level: the broadcasts that are out, and the best win so far.
-import ./levels { Level, gathers_exactly, wins }
-import ./radio { Broadcast, condition_count, cost, describes, ends_gathered, gathers }
+import ./levels { Level, gathers_exactly, is_allowed, wins }
+import ./radio { Broadcast, condition_count, cost, describes, ends_gathered, gathers, only_recalls }
 import ./robots { Robot }
 
 pub type Attempt {
@@ -13,6 +13,7 @@ pub type Attempt {
   claim if @best_plan is some(best) { gathers_exactly(best, @level.roster) }
   // Nobody is sent back before the levels that allow it.
   claim @level.allows_send_back or every sent in @plan { sent.order is :recall }
+  claim if @best_plan is some(best) { is_allowed(best, @level.allows_send_back) }
   // These cover methods that are added later, too.
   claim every method { @level == old @level and keeps_best(old self, self) }
 
@@ -30,6 +31,38 @@ pub fn Attempt.new(take level: Level) -> Attempt {
   claim result.level == old level and result.plan.is_empty() and result.best_plan is none
 
   Attempt { level }
+}
+
+// Picks up a level that was played before. Returns none if the level couldn't have been left so.
+pub fn Attempt.resume(
+  level: Level,
+  plan: List<Broadcast>,
+  hints_taken: Size,
+  best_plan: List<Broadcast>?,
+) -> Attempt? {
+  claim (result is not none) == fits(level, plan, best_plan)
+  claim if result is some(resumed) {
+    resumed.level == level
+      and resumed.plan == plan
+      and resumed.hints_taken == hints_taken
+      and resumed.best_plan == best_plan
+  }
+
+  if not (level.allows_send_back or only_recalls(plan)) { return none }
+  if best_plan is some(best) {
+    if not (level.allows_send_back or only_recalls(best)) { return none }
+    if not wins(best, level.roster) { return none }
+  }
+
+  Attempt { level, plan, hints_taken, best_plan }
+}
+
+// The level allows all of these broadcasts, and the best ones win it.
+pub spec fn fits(level: Level, plan: [Broadcast], best_plan: List<Broadcast>?) -> Bool {
+  is_allowed(plan, level.allows_send_back)
+    and if best_plan is some(best) {
+      is_allowed(best, level.allows_send_back) and gathers_exactly(best, level.roster)
+    }
 }
 
 pub fn Attempt.is_gathered(self, robot: Robot) -> Bool {
