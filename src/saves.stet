@@ -2,7 +2,7 @@
 import json { Json }
 import ./attempts { Attempt, fits }
 import ./levels { Level }
-import ./radio { Broadcast }
+import ./radio { Broadcast, condition_count, cost }
 
 pub data SavedLevel {
   plan: List<Broadcast>,
@@ -60,4 +60,89 @@ pub fn Save.resume(self, levels: [Level]) -> List<Attempt>? {
   }
 
   attempts
+}
+
+// What the save becomes when a window saves its game over it.
+pub fn Save.merge(self, mine: Save) -> Save {
+  require mine.levels.size == @levels.size
+  claim result.seed == mine.seed and result.level_index == mine.level_index
+  claim result.levels.size == @levels.size
+  claim every at, merged in result.levels { is_merged(@levels[at], mine.levels[at], merged) }
+
+  Save { ..mine, levels: List.filled_by(@levels.size, at => @levels[at].merge(mine.levels[at])) }
+}
+
+fn SavedLevel.merge(self, mine: SavedLevel) -> SavedLevel {
+  claim is_merged(self, mine, result)
+
+  var merged = copy self
+  if mine.plan_changed > @plan_changed {
+    merged.plan = mine.plan
+    merged.plan_changed = mine.plan_changed
+  }
+
+  if mine.beats(self) { merged.best_plan = mine.best_plan }
+  merged.hints_taken = max(@hints_taken, mine.hints_taken)
+  merged
+}
+
+fn SavedLevel.beats(self, other: SavedLevel) -> Bool {
+  claim result == not is_as_good(other.best_plan, @best_plan)
+
+  best = @best_plan else return false
+  others = other.best_plan else return true
+  condition_count(best) < condition_count(others)
+}
+
+// It has the lower best, the higher count of hints, and the broadcasts that were changed last.
+pub spec fn is_merged(saved: SavedLevel, mine: SavedLevel, merged: SavedLevel) -> Bool {
+  latest = if mine.plan_changed > saved.plan_changed { mine } else { saved }
+  merged.plan == latest.plan
+    and merged.plan_changed == latest.plan_changed
+    and (merged.best_plan == saved.best_plan or merged.best_plan == mine.best_plan)
+    and is_as_good(merged.best_plan, saved.best_plan)
+    and is_as_good(merged.best_plan, mine.best_plan)
+    and merged.hints_taken == max(saved.hints_taken, mine.hints_taken)
+}
+
+pub spec fn is_as_good(best_plan: List<Broadcast>?, other: List<Broadcast>?) -> Bool {
+  if other is some(rival) { best_plan is some(best) and cost(best) <= cost(rival) }
+}
+
+// Whether it has exactly this game.
+pub fn Save.is_of(self, attempts: [Attempt], level_index: Size) -> Bool {
+  require attempts.size == @levels.size
+  claim result == (@level_index == level_index and holds(self, attempts))
+
+  for at, attempt in attempts {
+    saved = @levels[at]
+    if saved.plan != attempt.plan or saved.best_plan != attempt.best_plan { return false }
+    if saved.hints_taken != attempt.hints_taken { return false }
+  }
+
+  @level_index == level_index
+}
+
+// Brings a window's own copy up to date with its game. A plan that has changed is dated after the
+// one that's on the disk, even if the clock has been set back.
+pub fn Save.record(edit self, attempts: [Attempt], level_index: Size, now: Moment, on_disk: Save) {
+  require attempts.size == @levels.size, on_disk.levels.size == @levels.size
+  claim @seed == old @seed and @level_index == level_index and holds(self, attempts)
+
+  // So merely visiting a level replaces no other window's broadcasts.
+  claim every at, was in old @levels {
+    if was.plan == attempts[at].plan { @levels[at].plan_changed == was.plan_changed }
+  }
+
+  @level_index = level_index
+  @levels = List.filled_by(attempts.size, at => {
+    (attempt, was) = (attempts[at], @levels[at])
+    next = max(now, max(was.plan_changed, on_disk.levels[at].plan_changed) + 1us)
+    SavedLevel {
+      plan: attempt.plan,
+      plan_changed: if attempt.plan == was.plan { was.plan_changed } else { next },
+      best_plan: attempt.best_plan,
+      hints_taken: attempt.hints_taken,
+    }
+  })
 }
