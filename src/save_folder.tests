@@ -1,0 +1,67 @@
+import system { FakeDisk, FakeEnv }
+import ./samples { recall_level }
+
+with Env = FakeEnv { vars: Map.of_pairs([("XDG_STATE_HOME", "state"), ("HOME", "home")]) },
+  Fs, Disk, FileInfo, FileControl = FakeDisk.new()
+
+const sample_file = "state/recall/seed-1.json"
+
+fn won() -> Save {
+  var game = Save.blank(1, 1)
+  game.levels[0].best_plan = recall_level().solution
+  game
+}
+
+fn find_sample() -> Found { find(1, [recall_level()]) }
+
+fn save_sample(mine: Save) -> Save { save(mine, [recall_level()]) }
+
+test "a save is found again, and a later one keeps its best" {
+  expect find_sample() is :no_save
+  expect save_sample(won()) == won() and save_sample(Save.blank(1, 1)) == won()
+  expect find_sample() == :save(won()) and find(2, [recall_level()]) is :no_save
+  expect Fs.files.keys() == [sample_file]
+}
+
+test "saves go under HOME if XDG_STATE_HOME isn't set" {
+  if each(false, true) {
+    Env.vars["XDG_STATE_HOME"] = ""
+  } else {
+    _ = Env.vars.swap_remove("XDG_STATE_HOME")
+  }
+
+  _ = save_sample(won())
+  expect Fs.files.keys() == ["home/.local/state/recall/seed-1.json"]
+}
+
+test "with no folder to use, no save is damaged, and saving fails" {
+  match each(0..3) {
+    0 => Env.vars.clear()
+    1 => Fs.files["state"] = []
+    else => Fs.files["state/recall"] = []
+  }
+
+  expect find_sample() is :no_folder
+  expect save_sample(won()) fails _
+}
+
+test "a damaged save is named, and isn't overwritten" {
+  contents: Text = each("", won().encode().first_bytes(40), Save.blank(2, 1).encode())
+  Fs.files[sample_file] = contents.bytes
+  expect find_sample() is :damaged(damaged) and damaged.file.ends_with("seed-1.json")
+  expect save_sample(won()) fails Damaged { .. }
+  expect Fs.files[sample_file] == contents.bytes
+}
+
+test "a save that can't be read is damaged" {
+  Fs.files["{sample_file}/inside"] = []
+  expect find_sample() is :damaged(_)
+  expect save_sample(won()) fails _
+}
+
+test "a full disk leaves the save as it was" {
+  _ = save_sample(Save.blank(1, 1))
+  Fs.free_bytes = 0
+  expect save_sample(won()) fails io.Error { reason: :full, .. }
+  expect find_sample() == :save(Save.blank(1, 1))
+}
