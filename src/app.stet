@@ -1,9 +1,11 @@
 // The state of the game, and what the player can do to it. This knows nothing about the screen.
 import ./attempts { Attempt, keeps_best }
+import ./autosave { Autosave }
 import ./hints { hints_for }
 import ./levels { Level }
 import ./radio { Broadcast, Condition, cost }
 import ./robots { Feature }
+import ./saves { Save, holds, is_sound }
 
 pub type Dialog = help | scores
 
@@ -13,7 +15,8 @@ pub type App {
   pub readonly level_index: Size,
   pub readonly draft: Broadcast = Broadcast {},  // the broadcast that's being put together
   pub dialog: Dialog? = none,
-  pub is_asking_to_quit: Bool = false,  // This covers any dialog, and shows at any size.
+  pub is_asking_to_quit: Bool = false,      // This covers any dialog, and shows at any size.
+  pub readonly autosave: Autosave? = none,  // none under --no-save
 } where level_index < attempts.size
   // So Enter is never refused.
   claim @draft.order is :recall or @attempts[@level_index].level.allows_send_back
@@ -69,6 +72,29 @@ pub fn App.new(seed: Int, levels: [Level], level_index: Size = 0) -> App {
 
   App { seed, attempts: levels.map(level => Attempt.new(level)), level_index }
 }
+
+// Picks a game up from its save, and keeps it saved from then on.
+pub fn App.resume(save: Save, levels: [Level], level_index: Size) -> App {
+  proved require is_sound(save, levels)
+  require level_index < levels.size
+  claim result.seed == save.seed and result.level_index == level_index
+  claim holds(save, result.attempts) and result.autosave is not none
+  claim every at, attempt in result.attempts { attempt.level == levels[at] }
+
+  attempts = save.resume(levels) else panic("the save fits its levels")
+  App { seed: save.seed, attempts, level_index, autosave: Autosave.new(save) }
+}
+
+pub fn App.save(edit self) {
+  if edit @autosave is some(autosave) { autosave.save(@attempts, @level_index) }
+}
+
+pub fn App.save_if_changed(edit self) {
+  if edit @autosave is some(autosave) { autosave.save_if_changed(@attempts, @level_index) }
+}
+
+// Why the game isn't saved, if it should be.
+pub fn App.save_failure(self) -> Text? { (try @autosave).failure }
 
 pub fn App.attempt(self) -> read Attempt { @attempts[@level_index] }
 

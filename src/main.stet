@@ -1,14 +1,17 @@
-// recall [--level N] [--seed N]
+// recall [--level N] [--seed N] [--no-save]
 //
-// Deals the levels, and runs the game on the terminal until the player quits.
+// Deals the levels or resumes them, and runs the game on the terminal until the player quits.
 import cli
 import io
 import screen_io { ScreenIo }
+import system
 import terminal
 import extra/term_ui as ui
 import ./app { App }
 import ./campaign { recipes }
 import ./generator { generate_levels }
+import ./save_folder
+import ./saves { Save }
 import ./view
 
 const level_count = recipes.size
@@ -18,8 +21,9 @@ type LevelNumber = Int where 1 <= it <= level_count, "must be from 1 to 12"
 
 // Recall Just Those Robots: gather exactly the faulty robots, with the fewest conditions.
 data Options {
-  level: LevelNumber = 1,  // the level to start at
-  seed: Int?,              // the same seed gives the same levels
+  level: LevelNumber?,  // the level to open
+  seed: Int?,           // resume this seed, or start it: the same seed gives the same levels
+  no_save: Bool,        // play without reading or writing any save
 }
 
 Options is cli.Cli { level as "--level N", seed as "--seed N" }
@@ -32,6 +36,7 @@ fn run_on_screen(edit app: App) -> ui.Ending {
   // The game has no use for Alt, so Esc and a quick second key are two keys.
   ui_options = ui.Options { uses_alt: false }
   (ending, received) = terminal.full_screen(time_to_stop, screen => with ScreenIo = screen.io() {
+    app.save()  // Opening a seed saves it, but not if there's no terminal to play it on.
     ui.run(edit app, ui_options, (edit draft, edit provider) => with ui.View = edit provider {
       view.show(edit draft)
     })
@@ -42,12 +47,33 @@ fn run_on_screen(edit app: App) -> ui.Ending {
   ending
 }
 
+fn open_game(options: Options) -> App {
+  seed = options.seed else Random.below(random_seeds)
+  levels = generate_levels(seed)
+  level_index = options.level.map(number => number - 1)
+  if options.no_save { return App.new(seed, levels, level_index else 0) }
+
+  save = match save_folder.find(seed, levels) {
+    :save(found) => found
+    :no_save | :no_folder => Save.blank(seed, levels.size)
+    :damaged(damaged) => fail damaged
+  }
+
+  App.resume(save, levels, level_index else save.level_index)
+}
+
 fn main() -> u8 {
   options = cli.read<Options>("recall") catch e { return cli.report(e) }
-  seed = options.seed else Random.below(random_seeds)
-  var app = App.new(seed, generate_levels(seed), options.level - 1)
+  var app = open_game(options) catch e {
+    return io.report(1, "recall: {e}. To play other levels, use --new.")
+  }
+
   ending = run_on_screen(edit app) catch e {
     return io.report(1, "recall: can't use the terminal: {e}")
+  }
+
+  if app.save_failure() is some(reason) {
+    Log.line("recall: the game wasn't saved: {system.unquoted_line(reason)}")
   }
 
   match ending {

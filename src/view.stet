@@ -12,7 +12,7 @@ import ./words { filter_text, order_text }
 const screen_width = 80
 const screen_height = 24
 
-// This runs again after every key, so it changes the state only inside a key's handler.
+// This runs again after every key, so it changes the game only inside a key's handler.
 pub fn show(edit state: App) {
   // App's claims cover its methods. This also covers a key that replaces the whole state.
   claim loses_no_score(old state.attempts, state.attempts)
@@ -28,6 +28,9 @@ pub fn show(edit state: App) {
       ui.column(height: :fill, padding: margin, () => game(edit state))
     }
   })
+
+  // The run that handles a key isn't painted, so a change is saved before the screen shows it.
+  state.save_if_changed()
 }
 
 fn too_small(edit state: App) {
@@ -93,6 +96,11 @@ fn header(state: App) {
   ui.row(padding: (1, 0), style: Style { reverse: true, bold: true }, () => {
     ui.label("Level {state.level_index + 1}: {recipes[state.level_index].title}")
     ui.spacer()
+    if state.save_failure() is not none {
+      ui.label(" NOT SAVED ", style: Style { color: :red, reverse: true, bold: true })
+      ui.spacer()
+    }
+
     ui.label("conditions {attempt.score()}   par {attempt.level.par}{best}")
   })
 }

@@ -3,18 +3,32 @@ import extra/tui
 import server/scenarios { HostProcess, start_command }
 import ./main
 
-type Window { game: HostProcess, pane: tui.Pane = tui.Pane.new(80, 24, 0), bytes_shown: Size = 0 }
+pub type Window {
+  pub game: HostProcess,
+  pane: tui.Pane = tui.Pane.new(80, 24, 0),
+  bytes_shown: Size = 0,
+}
+
+// The machine starts with no saves.
+pub fn on_machine(scene: fn()) {
+  scenarios.run(main.main, autostart: false, settings: ["XDG_STATE_HOME=state"], scene)
+}
+
+pub fn Window.open(arguments: Str) -> Window {
+  var window = Window { game: start_command(arguments, has_terminal: true) }
+  _ = window.screen()
+  window
+}
 
 fn play_in_window(arguments: Str, play: fn(edit Window)) {
-  scenarios.run(main.main, autostart: false, () => {
-    var window = Window { game: start_command(arguments, has_terminal: true) }
-    _ = window.screen()
+  on_machine(() => {
+    var window = Window.open(arguments)
     play(edit window)
   })
 }
 
 // Gives the game a second to draw, and returns what's then on the screen.
-fn Window.screen(edit self) -> Text {
+pub fn Window.screen(edit self) -> Text {
   expect @game.wait_for_exit(1s) is none
   output = @game.terminal_output()
   _ = @pane.push(output.bytes[@bytes_shown..])
@@ -22,18 +36,18 @@ fn Window.screen(edit self) -> Text {
   @pane.frame(0).text()
 }
 
-fn Window.press(edit self, keys: Str) -> Text {
+pub fn Window.press(edit self, keys: Str) -> Text {
   @game.type_text(keys)
   @screen()
 }
 
-fn Window.resize(edit self, columns: tui.Dimension, rows: tui.Dimension) -> Text {
+pub fn Window.resize(edit self, columns: tui.Dimension, rows: tui.Dimension) -> Text {
   @pane.resize(columns, rows)
   @game.resize(columns, rows)
   @screen()
 }
 
-fn Window.exit_code_after(self, keys: Str) -> Int? {
+pub fn Window.exit_code_after(self, keys: Str) -> Int? {
   @game.type_text(keys)
   @game.wait_for_exit(1s)
 }

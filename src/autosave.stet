@@ -1,0 +1,37 @@
+// Keeps one window's game saved, and knows when it isn't.
+import ./attempts { Attempt }
+import ./levels { Level }
+import ./save_folder
+import ./saves { Save }
+
+pub type Autosave {
+  mine: Save,  // this window's game, as of the last try
+  on_disk: Save,  // what the file held when it was last seen, or a blank if it's gone or damaged
+  pub readonly failure: Text? = none,  // why the last try didn't work
+}
+
+pub fn Autosave.new(opened: Save) -> Autosave { Autosave { mine: opened, on_disk: opened } }
+
+pub fn Autosave.save_if_changed(edit self, attempts: [Attempt], level_index: Size) {
+  if not @mine.is_of(attempts, level_index) { @save(attempts, level_index) }
+}
+
+// Each try saves the whole game, so one that works catches up on any that didn't.
+pub fn Autosave.save(edit self, attempts: [Attempt], level_index: Size) {
+  levels = attempts.map(attempt => attempt.level)
+  @look_at_disk(levels)
+  @mine.record(attempts, level_index, Clock.now(), @on_disk)
+  @failure = none
+  @on_disk = save_folder.save(@mine, levels) catch e {
+    @failure = "{e}"
+    return
+  }
+}
+
+fn Autosave.look_at_disk(edit self, levels: [Level]) {
+  match save_folder.find(@mine.seed, levels) {
+    :save(save) => @on_disk = save
+    :no_save | :damaged(_) => @on_disk = Save.blank(@mine.seed, levels.size)
+    :no_folder => {}  // It may only be out of reach for now.
+  }
+}
