@@ -54,9 +54,9 @@ pub spec fn has_nothing_to_lose(attempts: [Attempt]) -> Bool {
   every attempt in attempts { attempt.plan.is_empty() and attempt.best_plan is none }
 }
 
-// Everything is the same, apart from whether the player is being asked about quitting.
+// Everything is the same, apart from how it's saved and whether the player is asked about quitting.
 pub spec fn is_same_game(before: App, after: App) -> Bool {
-  after == App { ..before, is_asking_to_quit: after.is_asking_to_quit }
+  after == App { ..before, is_asking_to_quit: after.is_asking_to_quit, autosave: after.autosave }
 }
 
 // Nothing changes in any level but this one.
@@ -91,6 +91,10 @@ pub fn App.save(edit self) {
 
 pub fn App.save_if_changed(edit self) {
   if edit @autosave is some(autosave) { autosave.save_if_changed(@attempts, @level_index) }
+}
+
+pub fn App.save_before_quitting(edit self) {
+  if edit @autosave is some(autosave) { autosave.save_before_quitting(@attempts, @level_index) }
 }
 
 // Why the game isn't saved, if it should be.
@@ -171,8 +175,9 @@ pub fn App.hint(self) -> Text? {
 // Whether the level is won, and the player hasn't begun another broadcast.
 pub fn App.is_finished(self) -> Bool { @attempt().is_won() and @draft == Broadcast {} }
 
-// Whether quitting would lose anything.
-pub fn App.has_progress(self) -> Bool {
+// Whether quitting would lose a broadcast or a score.
+pub fn App.has_unsaved_progress(self) -> Bool {
+  if @autosave is some(autosave) { return autosave.has_unsaved_progress() }
   @attempts.any(attempt => attempt.best() is not none or not attempt.plan.is_empty())
 }
 

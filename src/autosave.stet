@@ -28,6 +28,18 @@ pub fn Autosave.save(edit self, attempts: [Attempt], level_index: Size) {
   }
 }
 
+// The file may have been removed or damaged since the last change, so this looks first. If it still
+// has everything, it's left alone, along with the level that another window may have moved to.
+pub fn Autosave.save_before_quitting(edit self, attempts: [Attempt], level_index: Size) {
+  @look_at_disk(attempts.map(attempt => attempt.level))
+  is_saved = @failure is none
+    and @mine.is_of(attempts, level_index)
+    and @on_disk.merge(@mine).levels == @on_disk.levels
+  if not is_saved { @save(attempts, level_index) }
+}
+
+pub fn Autosave.has_unsaved_progress(self) -> Bool { @on_disk.lacks_progress(@mine) }
+
 fn Autosave.look_at_disk(edit self, levels: [Level]) {
   match save_folder.find(@mine.seed, levels) {
     :save(save) => @on_disk = save

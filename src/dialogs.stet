@@ -103,13 +103,14 @@ fn is_back_pressed() -> Bool {
   ui.is_pressed(:escape, help: "back") or ui.is_pressed(:enter)
 }
 
-// A player who has typed q by mistake, next to w and 1, would otherwise lose every score.
+// A player who has typed q by mistake, next to w and 1, would otherwise lose what isn't saved.
 pub fn ask_to_quit(edit state: App) {
   claim (ui.quit called) == (old state.is_asking_to_quit or has_nothing_to_lose(old state.attempts))
   claim ui.quit called or state.is_asking_to_quit
   claim is_same_game(old state, state)
 
-  if state.has_progress() and not state.is_asking_to_quit {
+  state.save_before_quitting()
+  if state.has_unsaved_progress() and not state.is_asking_to_quit {
     state.is_asking_to_quit = true
   } else {
     ui.quit()

@@ -109,6 +109,20 @@ pub spec fn is_as_good(best_plan: List<Broadcast>?, other: List<Broadcast>?) -> 
   if other is some(rival) { best_plan is some(best) and cost(best) <= cost(rival) }
 }
 
+// Whether merging a window's game into it would add a broadcast or a better best.
+pub fn Save.lacks_progress(self, mine: Save) -> Bool {
+  require mine.levels.size == @levels.size
+
+  for at, saved in @levels {
+    merged = saved.merge(mine.levels[at])
+    if merged.beats(saved) or saved.plan.first_items(merged.plan.size) != merged.plan {
+      return true
+    }
+  }
+
+  false
+}
+
 // Whether it has exactly this game.
 pub fn Save.is_of(self, attempts: [Attempt], level_index: Size) -> Bool {
   require attempts.size == @levels.size

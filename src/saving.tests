@@ -79,3 +79,122 @@ test "a save that's removed while I play comes back whole at the next change" wi
     expect play_and_kill("--seed 1 --level 1") == won
   })
 }
+
+// Types the keys into a new window, and then q, which has to quit at once.
+fn play_and_quit(arguments: Str, keys: Str = "") -> Text {
+  var window = Window.open(arguments)
+  screen = window.press(keys)
+  expect window.exit_code_after("q") == 0
+  screen
+}
+
+test "a worse win after coming back leaves the best alone" with scenarios {
+  on_machine(() => {
+    _ = play_and_quit("--seed 1 --level 2", "4w\rx")
+    var window = Window.open("--seed 1")
+    expect window.screen().contains("Level 2:")
+    expect window.screen().contains("conditions 0   par 2   best 2")
+    expect window.exit_code_after("4wbb\rq") == 0
+    expect play_and_quit("--seed 1").contains("conditions 3   par 2   best 2")
+  })
+}
+
+test "two windows on a seed keep the lower best and the last broadcasts" with scenarios {
+  on_machine(() => {
+    var a = Window.open("--seed 1 --level 2"), b = Window.open("--seed 1 --level 2")
+    _ = a.press("4w\rpd\r")
+    expect b.exit_code_after("4wbb\rpq") == 0
+    expect a.exit_code_after("q") == 0
+
+    var window = Window.open("--seed 1 --level 2")
+    expect window.screen().contains("conditions 3   par 2   best 2")
+    expect window.press("p").contains("conditions 1   par 1   best 1")
+  })
+}
+
+test "q that catches up doesn't replace broadcasts that were changed later" with scenarios {
+  on_machine(() => {
+    var a = Window.open("--seed 1"), b = Window.open("--seed 1")
+    set_disk_fault(:full)
+    expect a.press("d\r").contains("NOT SAVED")
+    set_disk_fault(:ok)
+    _ = b.press("y\r")
+    expect a.exit_code_after("q") == 0
+    screen = play_and_quit("--seed 1")
+    expect screen.contains("1 RECALL yellow") and screen.contains("best 1")
+  })
+}
+
+test "--no-save shows no saved best, asks before quitting and changes nothing" with scenarios {
+  on_machine(() => {
+    _ = play_and_quit("--seed 1", "d\r")
+    before = files()
+    var window = Window.open("--seed 1 --no-save")
+    expect window.screen().lines()[0].words().list().join(" ")
+      == "Level 1: First call conditions 0 par 1"
+    expect window.press("n4w\rq").contains("Quit?")
+    expect window.exit_code_after("q") == 0 and files() == before
+  })
+}
+
+fn Window.has_said_why(self) -> Bool { @game.terminal_output().contains("wasn't saved: ") }
+
+test "while saving fails, q asks only if a broadcast or a best would be lost" with scenarios {
+  (keys, asks) = each(
+    ("h", false),
+    ("n", false),
+    ("u", false),
+    ("x", false),
+    ("y\ru", false),
+    ("pu\r", false),  // wins the first level again, as it's saved
+    ("\r", true),
+    ("uw\r", true),
+    ("x4w\rx", true),  // only a best
+  )
+
+  on_machine(() => {
+    var window = Window.open("--seed 1")
+    _ = window.press("d\r\r4\r")
+    set_disk_fault(:full)
+    expect window.press(keys).contains("NOT SAVED")
+    if each(false, true) { _ = window.resize(40, 6) }
+    if asks { expect window.press("q").contains("Quit?") }
+    expect window.exit_code_after("q") == 0 and window.has_said_why()
+  })
+}
+
+test "q tries to save again, whether it has asked yet or not" with scenarios {
+  on_machine(() => {
+    var window = Window.open("--seed 1")
+    set_disk_fault(:full)
+    _ = window.press("d\r" + each("", "q"))
+    set_disk_fault(:ok)
+    expect window.exit_code_after("q") == 0 and not window.has_said_why()
+    expect play_and_quit("--seed 1").contains("best 1")
+  })
+}
+
+test "q with everything saved writes nothing" with scenarios {
+  on_machine(() => {
+    var window = Window.open("--seed 1")
+    _ = window.press("d\r")
+    _ = play_and_quit("--seed 1", "xnn")
+    before = files()
+    set_disk_fault(each(:ok, :full), optional: true)
+    expect window.exit_code_after("q") == 0 and not window.has_said_why() and files() == before
+  })
+}
+
+test "q notices a save that was damaged or removed after the last change" with scenarios {
+  on_machine(() => {
+    var window = Window.open("--seed 1")
+    won = window.press("d\r")
+    write_file(first_save, "damaged")
+    question = window.press("q")
+    expect question.contains("Quit?") and question.contains("NOT SAVED")
+    expect read_file(first_save) == "damaged"
+
+    remove_file(first_save)
+    expect window.exit_code_after("q") == 0 and play_and_quit("--seed 1") == won
+  })
+}

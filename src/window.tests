@@ -53,7 +53,7 @@ pub fn Window.exit_code_after(self, keys: Str) -> Int? {
 }
 
 test "q on a small terminal asks before it loses a score, and a second q quits" with scenarios {
-  play_in_window("--seed 1", (edit window) => {
+  play_in_window("--seed 1 --no-save", (edit window) => {
     _ = window.press("d\r")
     expect window.resize(79, 24).contains("or press q to quit")
     question = window.press("q")
@@ -63,7 +63,7 @@ test "q on a small terminal asks before it loses a score, and a second q quits" 
 }
 
 test "backing out on a small terminal leaves the hidden game as it was" with scenarios {
-  play_in_window("--seed 1", (edit window) => {
+  play_in_window("--seed 1 --no-save", (edit window) => {
     game = window.press("d\rny")
     request = window.resize(40, 6)
     question = window.press("q")
@@ -77,7 +77,7 @@ test "backing out on a small terminal leaves the hidden game as it was" with sce
 }
 
 test "the question stays open as the terminal shrinks and grows" with scenarios {
-  play_in_window("--seed 1", (edit window) => {
+  play_in_window("--seed 1 --no-save", (edit window) => {
     game = window.press("d\r")
     question = window.press("q")
     expect window.resize(80, 23).starts_with("Quit?")
@@ -87,7 +87,7 @@ test "the question stays open as the terminal shrinks and grows" with scenarios 
 }
 
 test "q asks while the scores are hidden, and Ctrl-C doesn't wait for an answer" with scenarios {
-  play_in_window("--seed 1", (edit window) => {
+  play_in_window("--seed 1 --no-save", (edit window) => {
     _ = window.press("d\rs")
     _ = window.resize(79, 24)
     expect window.press("q").starts_with("Quit?")
@@ -96,8 +96,9 @@ test "q asks while the scores are hidden, and Ctrl-C doesn't wait for an answer"
 }
 
 test "q on a small terminal quits at once if there's nothing to lose" with scenarios {
-  play_in_window("--seed 1", (edit window) => {
-    _ = window.press("y")
+  (arguments, keys) = each(("--seed 1 --no-save", "y"), ("--seed 1", "y"), ("--seed 1", "d\r"))
+  play_in_window(arguments, (edit window) => {
+    _ = window.press(keys)
     _ = window.resize(79, 24)
     expect window.exit_code_after("q") == 0
   })

@@ -50,7 +50,7 @@ fn main() {
     settings: [exec.EnvVar { name: "XDG_STATE_HOME", value: "state" }],
   }
 
-  command = exec.any_program(program, ["--seed", "1"])
+  command = exec.any_program(program, ["--seed", "1", "--no-save"])
   :started(child) = exec.start(command, options) else panic("it didn't start")
   terminal = Exec.stream(child, :input) else panic("it has no terminal")
   var screen = tui.Pane.new(80, 24, 0)
