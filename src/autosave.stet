@@ -22,9 +22,11 @@ pub fn Autosave.save(edit self, attempts: [Attempt], level_index: Size) {
   @look_at_disk(levels)
   @mine.record(attempts, level_index, Clock.now(), @on_disk)
   @failure = none
-  @on_disk = save_folder.save(@mine, levels) catch e {
+  {
+    @on_disk = save_folder.save(@mine, levels)
+    save_folder.make_latest(@mine.seed)
+  } catch e {
     @failure = "{e}"
-    return
   }
 }
 

@@ -1,4 +1,4 @@
-// recall [--level N] [--seed N] [--no-save]
+// recall [--level N] [--seed N | --new] [--no-save]
 //
 // Deals the levels or resumes them, and runs the game on the terminal until the player quits.
 import cli
@@ -23,8 +23,9 @@ type LevelNumber = Int where 1 <= it <= level_count, "must be from 1 to 12"
 data Options {
   level: LevelNumber?,  // the level to open
   seed: Int?,           // resume this seed, or start it: the same seed gives the same levels
+  new: Bool,            // deal a seed that has no save, and keep the others
   no_save: Bool,        // play without reading or writing any save
-}
+} where not (new and seed is not none), "--new can't be used with --seed"
 
 Options is cli.Cli { level as "--level N", seed as "--seed N" }
 
@@ -47,8 +48,21 @@ fn run_on_screen(edit app: App) -> ui.Ending {
   ending
 }
 
+fn choose_seed(options: Options) -> Int {
+  if options.seed is some(seed) { return seed }
+  if options.no_save { return Random.below(random_seeds) }
+
+  // With no folder to use, the game goes on, and the header says that it isn't saved.
+  saved = save_folder.saved_seeds() catch _ { [] }
+  if not options.new and save_folder.latest_of(saved) is some(latest) { return latest }
+  loop {
+    seed = Random.below(random_seeds)
+    if not saved.has(seed) { return seed }
+  }
+}
+
 fn open_game(options: Options) -> App {
-  seed = options.seed else Random.below(random_seeds)
+  seed = choose_seed(options)
   levels = generate_levels(seed)
   level_index = options.level.map(number => number - 1)
   if options.no_save { return App.new(seed, levels, level_index else 0) }

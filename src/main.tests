@@ -163,3 +163,9 @@ test "Backspace drops a condition on a terminal that sends it as Ctrl-H" {
   Stdin.after(2s, "\x08")
   expect last_screen(seed: 1, level: 1).contains("RECALL  yellow\n")
 }
+
+test "--new draws again if a seed has a save, even a damaged one" {
+  for seed in [5, 6] { Fs.files["state/recall/seed-{seed}.json"] = [] }
+  for seed in [5, 6, 7] { Random.below.answer_next(seed) }
+  expect choose_seed(Options { level: none, seed: none, new: true, no_save: false }) == 7
+}

@@ -1,5 +1,7 @@
-// The folder of saves, which has a file for each seed. No other module touches a file.
+// The folder of saves, which has a file for each seed, and one that lists the recent seeds. No
+// other module touches a file.
 import io
+import json
 import settings
 import ./levels { Level }
 import ./saves { Save }
@@ -56,4 +58,48 @@ pub fn save(mine: Save, levels: [Level]) -> Save {
   })
 
   merged
+}
+
+// The seeds that have a save, damaged or not, in order of number.
+pub fn saved_seeds() -> List<Int> {
+  dir = folder() catch _ { return [] }
+  names = io.list_names(dir) catch e {
+    if e.reason is :missing | :not_folder { return [] }
+    fail e
+  }
+
+  names.filter_map(name => seed_of(name)).sorted()
+}
+
+fn seed_of(name: Str) -> Int? {
+  seed = try name.trim_prefix("seed-").trim_suffix(".json").to_int()
+  if name == file_name(seed) { seed } else { none }
+}
+
+// Lists the seeds in the order that they were last opened or changed. It's apart from the saves, so
+// that a damaged one can be the latest. It holds no progress, so it's started again if it's lost.
+fn recent_file() -> Path { "{folder()}/recent.json" }
+
+fn read_recent() -> List<Int> {
+  json.decode<List<Int>>(io.read(recent_file())) catch _ { [] }
+}
+
+// Which of the saved seeds was last opened or changed.
+pub fn latest_of(seeds: [Int]) -> Int? {
+  if read_recent().last_where(seed => seeds.has(seed)) is some(latest) { return latest }
+  seeds.max_by(seed => last_written(seed) else Moment.epoch())
+}
+
+fn last_written(seed: Int) -> Moment? {
+  stat = io.stat(file_for(seed)) catch _ { none }
+  stat?.modified.moment()
+}
+
+pub fn make_latest(seed: Int) {
+  if read_recent().last() == seed { return }
+  io.update(recent_file(), wait: longest_wait, contents => {
+    var recent = json.decode<List<Int>>(contents else []) catch _ { [] }
+    recent.retain(other => other != seed)
+    json.encode(recent + [seed]).into_bytes()
+  })
 }

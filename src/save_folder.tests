@@ -65,3 +65,16 @@ test "a full disk leaves the save as it was" {
   expect save_sample(won()) fails io.Error { reason: :full, .. }
   expect find_sample() == :save(Save.blank(1, 1))
 }
+
+test "only a save's own name counts, and seeds are in order of number" {
+  expect saved_seeds().is_empty()
+  names = "seed-10.json seed-9.json seed--5.json seed-01.json seed-+2.json 3 seed-4 .seed-6.json"
+  for name in names.words() { Fs.files["state/recall/{name}"] = [] }
+  expect saved_seeds() == [-5, 9, 10]
+}
+
+test "the latest seed is the last one used that still has a save" {
+  _ = save_sample(won())
+  for seed in [1, 2, 3, 1, 2, 2] { make_latest(seed) }
+  expect latest_of([1, 2, 3]) == 2 and latest_of([1, 3]) == 1 and latest_of([]) is none
+}

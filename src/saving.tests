@@ -198,3 +198,93 @@ test "q notices a save that was damaged or removed after the last change" with s
     expect window.exit_code_after("q") == 0 and play_and_quit("--seed 1") == won
   })
 }
+
+fn seed_after_opening(arguments: Str) -> Int {
+  screen = play_and_quit(arguments, "s")
+  (_, some(rest)) = screen.cut_text("Scores for seed ") else panic("there's no seed in {screen}")
+  rest.cut(' ').0.to_int() else panic("the seed isn't a number")
+}
+
+test "a start with no options resumes the level, the broadcasts and the hints" with scenarios {
+  on_machine(() => {
+    expect Window.open("--seed 1").exit_code_after("d\r\rh4\rwq") == 0
+    var window = Window.open("")
+    screen = window.screen()
+    expect screen.contains("Level 2:") and screen.contains("conditions 1   par 2\n")
+    expect screen.contains("1 RECALL in aisle 4") and screen.contains("RECALL  everyone")
+    expect screen.contains("Hint: step 1 of 1 is RECALL in aisle 4, ?")
+    expect window.press("h").contains("in aisle 4, on wheels\n")
+
+    scores = window.press("s")
+    expect scores.contains("Scores for seed 1 ") and scores.contains("First call          1     1")
+    expect scores.contains("Narrow it down      2     -       2 hints")
+  })
+}
+
+test "a game that's killed comes back, and u takes its broadcasts back" with scenarios {
+  on_machine(() => {
+    left = play_and_kill("--seed 1 --level 8", "\r\te\r")
+    expect left.contains("1 RECALL everyone") and left.contains("2 SEND BACK")
+    expect left.contains("3 of 4 faulty") and left.contains("10 healthy taken")
+
+    var window = Window.open("")
+    expect window.screen() == left
+    screen = window.press("u")
+    expect screen.contains("SEND BACK  empty-handed")
+    expect screen.contains("4 of 4 faulty") and screen.contains("16 healthy taken")
+    expect window.exit_code_after("\x03") == 130
+
+    last = play_and_quit("")
+    expect last.contains("1 RECALL everyone") and not last.contains("2 SEND BACK")
+  })
+}
+
+test "with a file in the folder's place, I play on until there's a folder" with scenarios {
+  on_machine(() => {
+    write_file("state", "")
+    var window = Window.open("--seed 1")
+    screen = window.press("d\r")
+    expect screen.contains("on par!") and screen.lines()[0].contains("NOT SAVED")
+    expect window.press("q").contains("Quit?") and window.press("\x1b") == screen
+
+    remove_file("state")
+    main_host().edit_disk(disk => disk.folders["state"] = true)
+    expect not window.press("n").contains("NOT SAVED") and window.exit_code_after("q") == 0
+
+    var again = Window.open("")
+    expect again.screen().contains("Level 2:")
+    expect again.press("p").contains("conditions 1   par 1   best 1")
+  })
+}
+
+test "the latest seed is the one last opened or changed, and not the last to quit" with scenarios {
+  on_machine(() => {
+    first = seed_after_opening("")
+    expect seed_after_opening("") == first and seed_after_opening("--no-save") != first
+
+    var a = Window.open("--seed 1"), b = Window.open("--seed 2")
+    _ = a.press("y")
+    expect seed_after_opening("") == 2
+    _ = a.press(each("\r", "h", "n"))
+    expect b.exit_code_after("q") == 0 and seed_after_opening("") == 1
+  })
+}
+
+test "removing a save forgets its seed, and losing the recent list forgets none" with scenarios {
+  on_machine(() => {
+    for seed in [3, 2, 1] { _ = play_and_quit("--seed {seed}", "h") }
+    remove_file(first_save)
+    if each(false, true) { write_file("state/recall/recent.json", "[3,") }
+    expect seed_after_opening("") == 2 and not play_and_quit("--seed 1").contains("Hint")
+  })
+}
+
+test "a damaged latest save stops a start with no options, but not --new" with scenarios {
+  on_machine(() => {
+    for seed in [2, 1] { _ = play_and_quit("--seed {seed}") }
+    write_file(first_save, "")
+    refusal = run_command("")
+    expect refusal.exit_code == 1 and refusal.stderr.contains(first_save)
+    expect seed_after_opening("--new") is not 1 | 2 and read_file(first_save) == ""
+  })
+}
