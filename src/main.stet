@@ -1,4 +1,5 @@
 // recall [--level N] [--seed N | --new] [--no-save]
+// recall --list
 //
 // Deals the levels or resumes them, and runs the game on the terminal until the player quits.
 import cli
@@ -10,6 +11,7 @@ import extra/term_ui as ui
 import ./app { App }
 import ./campaign { recipes }
 import ./generator { generate_levels }
+import ./listing
 import ./save_folder
 import ./saves { Save }
 import ./view
@@ -25,7 +27,11 @@ data Options {
   seed: Int?,           // resume this seed, or start it: the same seed gives the same levels
   new: Bool,            // deal a seed that has no save, and keep the others
   no_save: Bool,        // play without reading or writing any save
-} where not (new and seed is not none), "--new can't be used with --seed"
+  list: Bool,           // list the saved games, and exit
+}
+  where not (new and seed is not none), "--new can't be used with --seed",
+    not list or (level is none and seed is none and not new and not no_save),
+    "--list can't be used with any other option"
 
 Options is cli.Cli { level as "--level N", seed as "--seed N" }
 
@@ -78,6 +84,8 @@ fn open_game(options: Options) -> App {
 
 fn main() -> u8 {
   options = cli.read<Options>("recall") catch e { return cli.report(e) }
+  if options.list { return listing.print_saved_games() }
+
   var app = open_game(options) catch e {
     return io.report(1, "recall: {e}. To play other levels, use --new.")
   }

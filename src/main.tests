@@ -167,5 +167,6 @@ test "Backspace drops a condition on a terminal that sends it as Ctrl-H" {
 test "--new draws again if a seed has a save, even a damaged one" {
   for seed in [5, 6] { Fs.files["state/recall/seed-{seed}.json"] = [] }
   for seed in [5, 6, 7] { Random.below.answer_next(seed) }
-  expect choose_seed(Options { level: none, seed: none, new: true, no_save: false }) == 7
+  expect choose_seed(Options { level: none, seed: none, new: true, no_save: false, list: false })
+    == 7
 }

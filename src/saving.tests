@@ -1,6 +1,6 @@
 // These tests leave the real main and come back to it, on a simulated machine.
 import server/scenarios {
-  main_host, read_file, remove_file, run_command, set_disk_fault, write_file,
+  CommandResult, main_host, read_file, remove_file, run_command, set_disk_fault, write_file,
 }
 import ./window { Window, on_machine }
 
@@ -286,5 +286,78 @@ test "a damaged latest save stops a start with no options, but not --new" with s
     refusal = run_command("")
     expect refusal.exit_code == 1 and refusal.stderr.contains(first_save)
     expect seed_after_opening("--new") is not 1 | 2 and read_file(first_save) == ""
+  })
+}
+
+test "--list has a line for each seed, and --level and --new choose among them" with scenarios {
+  on_machine(() => {
+    expect run_command("--list") == CommandResult { stdout: "No saved games.\n" }
+    expect main_host().edit_disk(disk => not disk.is_folder("state"))
+
+    _ = play_and_quit("--seed 2", "g\r")
+    _ = play_and_quit("--seed 1", "d\r\r4wbb\r")
+    before = files()
+    stdout = "seed 1: 2 of 12 won, 1 on par, at level 2 (latest)\n"
+      + "seed 2: 1 of 12 won, 1 on par, at level 1\n"
+    expect run_command("--list") == CommandResult { stdout } and files() == before
+
+    screen = play_and_quit("--level 3", "s")
+    expect screen.contains("Level 3:") and screen.contains("Scores for seed 1 ")
+    expect play_and_quit("--new").contains("Level 1:")
+    third = seed_after_opening("")
+    expect run_command("--list").stdout.lines() == [
+      "seed 1: 2 of 12 won, 1 on par, at level 3",
+      "seed 2: 1 of 12 won, 1 on par, at level 1",
+      "seed {third}: 0 of 12 won, 0 on par, at level 1 (latest)",
+    ]
+  })
+}
+
+test "options that don't go together are refused" with scenarios {
+  on_machine(() => {
+    for arguments in [
+      "--new --seed 1",
+      "--new --seed 1 --no-save",
+      "--list --seed 1",
+      "--list --level 1",
+      "--list --new",
+      "--no-save --list",
+    ] {
+      refusal = run_command(arguments, has_terminal: true)
+      expect refusal.exit_code == 2 and refusal.stderr.contains("can't be used with")
+    }
+
+    expect files().is_empty()
+  })
+}
+
+test "a save that's cut in half stops only its own seed, and stays as it is" with scenarios {
+  on_machine(() => {
+    _ = play_and_quit("--seed 2", "g\r")
+    _ = play_and_quit("--seed 1", "d\r")
+    whole = read_file(first_save) else panic("there's no save")
+    half = whole.first_bytes(whole.size / 2)
+    write_file(first_save, half)
+
+    refusal = run_command("--seed 1", has_terminal: true)
+    expect refusal.exit_code == 1 and refusal.stderr.contains(first_save)
+    expect play_and_quit("--seed 2").contains("best 1")
+
+    listed = run_command("--list")
+    expect listed.stdout == "seed 2: 1 of 12 won, 1 on par, at level 1 (latest)\n"
+    expect listed.exit_code == 1 and listed.stderr.contains(first_save)
+    expect read_file(first_save) == half
+  })
+}
+
+test "--list doesn't say that there are no saves if it can't read them" with scenarios {
+  on_machine(() => {
+    write_file(first_save, "")
+    if each(false, true) {
+      main_host().edit_disk(disk => disk.denied = ["state/recall"])
+    }
+
+    listed = run_command("--list")
+    expect listed.exit_code == 1 and listed.stdout == "" and listed.stderr.contains("state/recall")
   })
 }
