@@ -20,6 +20,7 @@ pub data Floor {
   snapshots: List<List<Bool>> = [],  // who was gathered before each broadcast
   best: Int? = none,
   hints: Int = 0,
+  changed_on: Int = 0,  // the turn on which a game that saves last changed what's sent
 }
 
 fn Floor.new(level: Level) -> Floor { Floor { level, gathered: level.roster.map(_ => false) } }
@@ -48,6 +49,8 @@ pub data PlainGame {
   is_too_small: Bool = false,
   is_asking: Bool = false,  // whether to quit
   has_quit: Bool = false,
+  last_saved: List<Floor>? = none,  // none under --no-save
+  is_not_saved: Bool = false,
 }
 
 pub fn PlainGame.new(levels: [Level], at: Size) -> PlainGame {
@@ -60,7 +63,19 @@ pub fn PlainGame.floor(self) -> read Floor { @floors[@at] }
 pub fn PlainGame.is_finished(self) -> Bool { @floor().is_won() and @draft == Message {} }
 
 pub fn PlainGame.has_something_to_lose(self) -> Bool {
-  @floors.any(floor => floor.sent.size > 0 or floor.best is not none)
+  saved = @last_saved else {
+    return @floors.any(floor => floor.sent.size > 0 or floor.best is not none)
+  }
+
+  for at, floor in @floors {
+    if floor.best is some(best) and best < (saved[at].best else best + 1) { return true }
+    if floor.changed_on <= saved[at].changed_on { continue }
+    for step, message in floor.sent {
+      if saved[at].sent.get(step) != message { return true }
+    }
+  }
+
+  false
 }
 
 pub fn PlainGame.resize(edit self, columns: Int, rows: Int) {
@@ -103,6 +118,7 @@ fn PlainGame.press_in_warehouse(edit self, key: Char) {
         ..Floor.new(@floor().level),
         best: @floor().best,
         hints: @floor().hints,
+        changed_on: @floor().changed_on,
       }
 
       @draft = Message {}
@@ -130,4 +146,42 @@ fn PlainGame.press_trait(edit self, key: Char) {
   } else {
     conditions.push(phrase.wanted)
   }
+}
+
+// One seed's save, which all of its windows share.
+pub data PlainSave { floors: List<Floor>, at: Size = 0, is_broken: Bool = false, turn: Int = 0 }
+
+pub fn PlainSave.new(levels: [Level]) -> PlainSave {
+  PlainSave { floors: levels.map(level => Floor.new(level)) }
+}
+
+pub fn PlainSave.open(self) -> PlainGame {
+  PlainGame { floors: @floors, at: @at, last_saved: @floors }
+}
+
+pub fn PlainGame.press_and_save(edit self, key: Char, edit save: PlainSave) {
+  if key == 'q' and @is_not_saved { @save_to(edit save) }
+
+  before = copy self
+  @press(key)
+  save.turn += 1
+  if @floors[before.at].sent != before.floor().sent { @floors[before.at].changed_on = save.turn }
+  if @floors != before.floors or @at != before.at { @save_to(edit save) }
+}
+
+fn PlainGame.save_to(edit self, edit save: PlainSave) {
+  @is_not_saved = save.is_broken
+  if save.is_broken { return }
+
+  for at, mine in @floors {
+    theirs = save.floors[at]
+    save.floors[at] = Floor {
+      ..if mine.changed_on > theirs.changed_on { mine } else { theirs },
+      best: [mine.best, theirs.best].filter_map(best => best).min(),
+      hints: max(mine.hints, theirs.hints),
+    }
+  }
+
+  save.at = @at
+  @last_saved = save.floors
 }

@@ -1,13 +1,17 @@
 // Types the same keys into the game and a plain model of it, and reads the screen after each one.
 import random
+import system { FakeDisk, FakeEnv }
+import tasks
 import extra/term_ui as ui
 import ./app { App }
 import ./eyes { Cell, Sighting, cells_of, shade, sightings, text_of }
 import ./generator { generate_levels }
 import ./levels { Level }
 import ./phrasebook { fits, keys_to_send, phrases }
-import ./plain_game { Floor, Message, PlainGame }
+import ./plain_game { Floor, Message, PlainGame, PlainSave }
 import ./samples { recall_level, send_back_level }
+import ./save_folder
+import ./saves { Save }
 import ./view
 import ./words { filter_text, order_text }
 
@@ -88,6 +92,7 @@ fn Match.solution_keys(self) -> Text {
 fn expect_true_game(screen: Screen, model: PlainGame) {
   floor = model.floor()
   expect text_of(screen[0]).starts_with("Level {model.at + 1}:")
+  expect text_of(screen[0]).contains("NOT SAVED") == model.is_not_saved
   expect_true_score(screen, floor)
   expect_true_picture(screen, floor, model.draft)
   expect_true_radio(screen, floor)
@@ -308,4 +313,57 @@ test "any key does the right thing to a recall or a send-back, however it was be
   var game = sample_match()
   game.play("ny\r" + each("", "\t") + each("", "r", "rr4") + each("", "\ru"))
   game.play(each("\x1b", "\x7f", "\t", "\r", "r", "u", "x", "h", "n", "p", "s", "?\x1b", "q\x1b"))
+}
+
+// Opens a window on the sample levels, as they're saved.
+fn resume_match(plain_save: PlainSave) -> Match {
+  levels = [recall_level(), send_back_level()]
+  save = match save_folder.find(42, levels) {
+    :save(found) => found
+    :no_save => Save.blank(42, levels.size)
+    :damaged(_) | :no_folder => panic("the save can't be opened")
+  }
+
+  var game = Match {
+    state: App.resume(save, levels, save.level_index),
+    session: ui.Session.new((80, 24)),
+    model: plain_save.open(),
+  }
+
+  game.state.save()
+  game.expect_true_screen()
+  game
+}
+
+test "three windows play, quit and come back, as saving fails and recovers"
+    with Env = FakeEnv { vars: Map.of_pairs([("XDG_STATE_HOME", "state")]) },
+      Fs, Disk, FileInfo, FileControl = FakeDisk.new() {
+  set_time_limit(120s)
+  keys = "qqq\r\r\r\x1b\x1b\tyc4uuxhhnnpps"
+  var save = PlainSave.new([recall_level(), send_back_level()]), rng = random.new(each(0..24))
+  var games = List.filled_by(3, _ => resume_match(save))
+  for _ in 0..150 {
+    edit game = games[rng.below(games.size)]
+    action = rng.below(12)
+    if action == 0 {
+      save.is_broken = not save.is_broken
+      Env.vars["XDG_STATE_HOME"] = if save.is_broken { "/dev/null" } else { "state" }
+    } else if action == 1 or game.model.has_quit {
+      if not save.is_broken { game = resume_match(save) }
+    } else {
+      waste = "rb" + "123".first_bytes(rng.below(4)) + "\r"
+      typed: Text = if action == 2 {
+        "x" + waste + game.solution_keys()
+      } else {
+        "{Char(keys[rng.below(keys.size)])}"
+      }
+
+      for key in typed.chars {
+        _ = tasks.sleep(100ms)
+        game.session.send_keys("{key}", uses_alt: false)
+        game.model.press_and_save(key, edit save)
+        game.expect_true_screen()
+      }
+    }
+  }
 }
