@@ -53,7 +53,8 @@ None.
 - Between two windows, a change of broadcasts counts from when I made it, even if it's saved late.
   The level that I'm on, and the latest seed, come from whichever window saved last.
 - Once the latest seed is forgotten, the one that was played before it is the latest. If the list of
-  recent seeds is lost, the latest is the one whose save was written last.
+  recent seeds can't be read, the latest is the one whose save was written last.
 - A damaged save can be the latest. A start with no options then exits with 1, and `--list` calls no
   seed the latest. `--list` doesn't say "No saved games." if there's a damaged one.
+- If a failing disk hides whether there's a save to resume, the start exits with 1.
 - A start that has no terminal saves nothing.

@@ -14,7 +14,7 @@ pub fn print_saved_games() -> u8 {
   }
 
   if seeds.is_empty() { Console.print("No saved games.") }
-  latest = save_folder.latest_of(seeds)
+  latest = save_folder.latest_seed()
   var status: u8 = 0
   for seed in seeds {
     levels = generate_levels(seed)

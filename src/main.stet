@@ -58,12 +58,13 @@ fn choose_seed(options: Options) -> Int {
   if options.seed is some(seed) { return seed }
   if options.no_save { return Random.below(random_seeds) }
 
-  // With no folder to use, the game goes on, and the header says that it isn't saved.
-  saved = save_folder.saved_seeds() catch _ { [] }
-  if not options.new and save_folder.latest_of(saved) is some(latest) { return latest }
+  if not options.new and save_folder.latest_seed() is some(latest) { return latest }
   loop {
     seed = Random.below(random_seeds)
-    if not saved.has(seed) { return seed }
+
+    // With no folder to use, the game goes on, and the header says that it isn't saved.
+    is_taken = save_folder.has_save(seed) catch _ { false }
+    if not is_taken { return seed }
   }
 }
 

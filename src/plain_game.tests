@@ -63,9 +63,8 @@ pub fn PlainGame.floor(self) -> read Floor { @floors[@at] }
 pub fn PlainGame.is_finished(self) -> Bool { @floor().is_won() and @draft == Message {} }
 
 pub fn PlainGame.has_something_to_lose(self) -> Bool {
-  saved = @last_saved else {
-    return @floors.any(floor => floor.sent.size > 0 or floor.best is not none)
-  }
+  saved =
+    @last_saved else return @floors.any(floor => floor.sent.size > 0 or floor.best is not none)
 
   for at, floor in @floors {
     if floor.best is some(best) and best < (saved[at].best else best + 1) { return true }

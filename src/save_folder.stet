@@ -25,6 +25,11 @@ fn file_name(seed: Int) -> Text { "seed-{seed}.json" }
 
 fn file_for(seed: Int) -> Path { "{folder()}/{file_name(seed)}" }
 
+// Any other failure is the disk's, and may hide a save, so it mustn't pass for there being none.
+fn means_no_folder(error: io.Error) -> Bool {
+  error.reason is :missing | :not_folder | :denied | :invalid
+}
+
 pub type Found = save(Save) | no_save | damaged(Damaged) | no_folder
 
 pub fn find(seed: Int, levels: [Level]) -> Found {
@@ -33,7 +38,7 @@ pub fn find(seed: Int, levels: [Level]) -> Found {
   file = file_for(seed) catch _ { return :no_folder }
   contents = io.read(file) catch e {
     if e.reason is :missing { return :no_save }
-    is_there = io.exists(file) catch _ { false }
+    is_there = io.exists(file) catch lookup { not means_no_folder(lookup) }
     return if is_there { :damaged(Damaged { file: file.display() }) } else { :no_folder }
   }
 
@@ -84,9 +89,17 @@ fn read_recent() -> List<Int> {
   json.decode<List<Int>>(io.read(recent_file())) catch _ { [] }
 }
 
-// Which of the saved seeds was last opened or changed.
-pub fn latest_of(seeds: [Int]) -> Int? {
-  if read_recent().last_where(seed => seeds.has(seed)) is some(latest) { return latest }
+// A damaged save counts.
+pub fn has_save(seed: Int) -> Bool { io.exists(file_for(seed)) }
+
+// The saved seed that was last opened or changed.
+pub fn latest_seed() -> Int? {
+  recent = read_recent()
+  if recent.last_where(seed => has_save(seed) catch _ { true }) is some(latest) { return latest }
+  seeds = saved_seeds() catch e {
+    if means_no_folder(e) { [] } else { fail e }
+  }
+
   seeds.max_by(seed => last_written(seed) else Moment.epoch())
 }
 

@@ -74,7 +74,35 @@ test "only a save's own name counts, and seeds are in order of number" {
 }
 
 test "the latest seed is the last one used that still has a save" {
+  for seed in [1, 2, 3, 1, 2, 2] {
+    _ = save_sample(Save.blank(seed, 1))
+    make_latest(seed)
+  }
+
+  for seed in [2, 1, 3] {
+    expect latest_seed() == seed
+    io.remove(file_for(seed))
+  }
+
+  expect latest_seed() is none
+}
+
+test "a folder that fails to be listed still has a latest seed" {
   _ = save_sample(won())
-  for seed in [1, 2, 3, 1, 2, 2] { make_latest(seed) }
-  expect latest_of([1, 2, 3]) == 2 and latest_of([1, 3]) == 1 and latest_of([]) is none
+  make_latest(1)
+  Fs.list.answer_next(:failed(:other))
+  expect latest_seed() == 1
+  expect saved_seeds() fails io.Error { reason: :other, .. }
+}
+
+test "a failing disk doesn't pass for having no saves" {
+  _ = save_sample(won())
+  make_latest(1)
+  Fs.read.answer_next(:failed(:other))
+  Fs.list.answer_next(:failed(:other))
+  expect latest_seed() fails io.Error { reason: :other, .. }
+
+  Fs.read.answer_next(:failed(:other))
+  Fs.stat_path.answer_next(:failed(:other))
+  expect find_sample() is :damaged(_)
 }

@@ -1,4 +1,5 @@
 // These tests leave the real main and come back to it, on a simulated machine.
+import sim
 import server/scenarios {
   CommandResult, main_host, read_file, remove_file, run_command, set_disk_fault, write_file,
 }
@@ -359,5 +360,83 @@ test "--list doesn't say that there are no saves if it can't read them" with sce
 
     listed = run_command("--list")
     expect listed.exit_code == 1 and listed.stdout == "" and listed.stderr.contains("state/recall")
+  })
+}
+
+// Wins level 2 with three conditions.
+const first_win = "4wbb\r"
+
+test "whatever fails, I come back to what I last saw, or to a later change" with scenarios {
+  set_time_limit(120s)
+  on_machine(() => {
+    changes: List<Text> = ["x", "h", "4w\r"]
+    var unsaved = Window.open("--seed 1 --level 2 --no-save")
+    screens = [unsaved.press(first_win)] + changes.map(keys => unsaved.press(keys))
+    _ = play_and_quit("--seed 1 --level 2", first_win)
+
+    var last_seen = 0
+    simulate(() => {
+      var window = Window.start("")
+      for at, keys in changes {
+        _ = window.exit_code_after(keys)
+        screen = window.last_drawn()
+        if screen.contains("NOT SAVED") { continue }
+
+        // The game may have been killed or held up, or have dropped the key at an injected panic.
+        if screen != screens[at + 1] { break }
+        last_seen = at + 1
+      }
+
+      if not Sim.is_varied() { expect last_seen == changes.size }
+      window.game.signal(:kill)
+    })
+
+    expect screens[last_seen..].has(play_and_kill(""))
+  })
+}
+
+test "whatever fails as two windows save at once, no best that was shown is lost" with scenarios {
+  set_time_limit(120s)
+  on_machine(() => {
+    _ = play_and_quit("--seed 1 --level 2", first_win + "x")
+    var a = Window.open("--seed 1 --level 2"), b = Window.open("--seed 1 --level 1")
+    simulate(() => {
+      a.game.type_text("4w\r")
+      _ = b.exit_code_after("d\r")
+      for window in [a, b] { window.game.signal(:kill) }
+    })
+
+    second = play_and_kill("--seed 1 --level 2")
+    expect second.contains("best 2") or second.contains("best 3")
+    first = play_and_kill("--seed 1 --level 1")
+    for (shown, resumed) in [(a.last_drawn(), second), (b.last_drawn(), first)] {
+      if shown.contains("on par!") and not shown.contains("NOT SAVED") { expect resumed == shown }
+    }
+  })
+}
+
+test "a window that saves in the middle of another's save loses nothing of either" with scenarios {
+  set_time_limit(120s)
+  on_machine(() => {
+    var a = Window.open("--seed 1 --level 2"), b = Window.open("--seed 1 --level 1")
+    (first, second) = (a.game, b.game)
+    operation = each(1..=40)
+    (_, interruption) = sim.pause_at_file_operation(
+      operation,
+      1s,
+      () => {
+        first.type_text("4w\r")
+        first.wait_for_exit(3s)
+      },
+      _ => {
+        second.type_text("d\r")
+        second.wait_for_exit(2s)
+      },
+    )
+
+    if operation == 40 { expect interruption is none }  // So no operation was left out.
+    if interruption is none { _ = b.press("d\r") }
+    expect play_and_kill("--seed 1 --level 2") == a.screen() and a.screen().contains("best 2")
+    expect play_and_kill("--seed 1 --level 1") == b.screen() and b.screen().contains("best 1")
   })
 }

@@ -14,8 +14,12 @@ pub fn on_machine(scene: fn()) {
   scenarios.run(main.main, autostart: false, settings: ["XDG_STATE_HOME=state"], scene)
 }
 
+pub fn Window.start(arguments: Str) -> Window {
+  Window { game: start_command(arguments, has_terminal: true) }
+}
+
 pub fn Window.open(arguments: Str) -> Window {
-  var window = Window { game: start_command(arguments, has_terminal: true) }
+  var window = Window.start(arguments)
   _ = window.screen()
   window
 }
@@ -30,6 +34,10 @@ fn play_in_window(arguments: Str, play: fn(edit Window)) {
 // Gives the game a second to draw, and returns what's then on the screen.
 pub fn Window.screen(edit self) -> Text {
   expect @game.wait_for_exit(1s) is none
+  @last_drawn()
+}
+
+pub fn Window.last_drawn(edit self) -> Text {
   output = @game.terminal_output()
   _ = @pane.push(output.bytes[@bytes_shown..])
   @bytes_shown = output.size
