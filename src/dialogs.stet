@@ -5,9 +5,11 @@ import ./app { App, has_nothing_to_lose, is_same_game }
 import ./attempts { Attempt }
 import ./campaign { recipes }
 
+// With one more line, the help would cover the header's "NOT SAVED".
 const rules = "Gather every faulty robot [x_x], and leave every healthy one [^_^] at work. "
   + "A broadcast moves all the robots that meet its conditions. The fewer conditions you use in "
-  + "all, the better."
+  + "all, the better. Unless you chose --no-save, each change is saved, and your next start "
+  + "resumes the game."
 
 const keys: List<(Text, Text)> = [
   ("r y g b", "red, yellow, green, blue"),
@@ -35,7 +37,7 @@ pub fn show(edit state: App) {
 }
 
 fn help(edit state: App) {
-  ui.dialog("help", "How to play", width: :fixed(70), gap: 1, () => {
+  ui.dialog("help", "How to play", width: :fixed(76), gap: 1, () => {
     ui.text(rules)
     ui.column(
       () => for (key, meaning) in keys {

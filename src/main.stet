@@ -22,8 +22,10 @@ const random_seeds = 1_000_000  // short enough to read off the screen and pass 
 type LevelNumber = Int where 1 <= it <= level_count, "must be from 1 to 12"
 
 // Recall Just Those Robots: gather exactly the faulty robots, with the fewest conditions.
+// Each change is saved, in $XDG_STATE_HOME/recall or else $HOME/.local/state/recall.
+// With no options, the seed that was last opened or changed resumes.
 data Options {
-  level: LevelNumber?,  // the level to open
+  level: LevelNumber?,  // the level to open, in place of the one that you were on
   seed: Int?,           // resume this seed, or start it: the same seed gives the same levels
   new: Bool,            // deal a seed that has no save, and keep the others
   no_save: Bool,        // play without reading or writing any save

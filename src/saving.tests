@@ -440,3 +440,17 @@ test "a window that saves in the middle of another's save loses nothing of eithe
     expect play_and_kill("--seed 1 --level 1") == b.screen() and b.screen().contains("best 1")
   })
 }
+
+test "--help and the help explain saving, and the help leaves the warning in sight" with scenarios {
+  on_machine(() => {
+    usage = run_command("--help").stdout
+    for words in ["is saved", "$XDG_STATE_HOME/recall", "--new", "--no-save", "--list"] {
+      expect usage.contains(words)
+    }
+
+    write_file("state", "")
+    screen = play_and_kill("", "?")
+    expect screen.contains("each change is saved") and screen.contains("escape back")
+    expect screen.lines()[0].contains("NOT SAVED")
+  })
+}
