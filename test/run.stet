@@ -1,7 +1,7 @@
 // Types into the built program, PROGRAM, on a terminal of its own, and checks what it draws.
-// It wins the first level and the largest one, and quits after the terminal has shrunk.
+// It wins the first level and the largest one. With --no-save, it then quits after the terminal has
+// shrunk. Otherwise it's killed, and resumes.
 import exec
-import net
 import tasks
 import extra/tui
 
@@ -14,7 +14,6 @@ const script: List<(Text, Text)> = [
   ("xc\rw44\r\tey\r", "9 of 10 faulty"),
   ("tr\r", "conditions 7   par 7   best 7"),
   ("\r", "2 of 12 levels won."),
-  ("q", "--level 12 --seed 1"),
 ]
 
 // The same, once the terminal is 40 by 6.
@@ -24,22 +23,9 @@ const small_script: List<(Text, Text)> = [
   ("q", "--level 12 --seed 1"),
 ]
 
-// Plays the program's output on `screen`, which is a terminal emulator, until that shows `text`.
-fn wait_for(terminal: net.Conn, edit screen: tui.Pane, text: Str) {
-  while not screen.frame(0).text().contains(text) {
-    output = tasks.limit_waits(10s, () => terminal.next()) catch _ { none }
-    _ = screen.push(output else panic("it didn't show {text}, but {screen.frame(0).text()}"))
-  }
-}
+type Game { child: exec.Child, patience: Duration, screen: tui.Pane = tui.Pane.new(80, 24, 0) }
 
-fn follow(steps: [(Text, Text)], terminal: net.Conn, edit screen: tui.Pane) {
-  for (keys, text) in steps {
-    terminal.add(keys.bytes)
-    wait_for(terminal, edit screen, text)
-  }
-}
-
-fn main() {
+fn Game.start(arguments: [Text], patience: Duration = 10s) -> Game {
   program = Env.get("PROGRAM") else panic("PROGRAM isn't set")
   options = exec.Start {
     input: :terminal,
@@ -50,19 +36,63 @@ fn main() {
     settings: [exec.EnvVar { name: "XDG_STATE_HOME", value: "state" }],
   }
 
-  command = exec.any_program(program, ["--seed", "1", "--no-save"])
+  command = exec.any_program(program, arguments)
   :started(child) = exec.start(command, options) else panic("it didn't start")
-  terminal = Exec.stream(child, :input) else panic("it has no terminal")
-  var screen = tui.Pane.new(80, 24, 0)
-  follow(script, terminal, edit screen)
+  Game { child, patience }
+}
 
-  screen.resize(40, 6)
+// Plays the program's output on a terminal emulator, until that shows each step's text.
+fn Game.follow(edit self, steps: [(Text, Text)]) {
+  terminal = Exec.stream(@child, :input) else panic("it has no terminal")
+  for (keys, text) in steps {
+    terminal.add(keys.bytes)
+    while not @screen.frame(0).text().contains(text) {
+      output = tasks.limit_waits(@patience, () => terminal.next()) catch _ { none }
+      _ = @screen.push(output else panic("it didn't show {text}, but {@screen.frame(0).text()}"))
+    }
+  }
+}
+
+fn Game.shrink(edit self) {
+  terminal = Exec.stream(@child, :input) else panic("it has no terminal")
+  @screen.resize(40, 6)
   if Exec.resize(terminal, rows: 6, columns: 40) is not :done { panic("it wasn't resized") }
-  follow(small_script, terminal, edit screen)
+}
 
+fn Game.quit(self) {
+  terminal = Exec.stream(@child, :input) else panic("it has no terminal")
   terminal.add("q".bytes)
 
   // Read to the end, since it can't end while the terminal's buffer is full.
   while tasks.limit_waits(10s, () => terminal.next()) is not none {}
-  if not exec.wait_for_end(child) is :exited(0) { panic("it didn't end cleanly") }
+  if not exec.wait_for_end(@child) is :exited(0) { panic("it didn't end cleanly") }
+}
+
+fn play_without_saving() {
+  var game = Game.start(["--seed", "1", "--no-save"])
+  game.follow(script + [("q", "--level 12 --seed 1")])
+  game.shrink()
+  game.follow(small_script)
+  game.quit()
+}
+
+fn play_and_come_back() {
+  // Each of the 2,000 broadcasts is synced, which takes a while on a slow disk.
+  var game = Game.start(["--seed", "1"], patience: 60s)
+  game.follow(script)
+  if Exec.signal(game.child, :kill, false) is not :done { panic("it wasn't killed") }
+  _ = exec.wait_for_end(game.child)
+
+  var resumed = Game.start([])
+  resumed.follow([
+    ("", "conditions 7   par 7   best 7"),
+    ("u", "conditions 5   par 7   best 7"),
+    ("s", "2 of 12 levels won."),
+  ])
+  resumed.quit()
+}
+
+fn main() {
+  play_without_saving()
+  play_and_come_back()
 }
