@@ -1,6 +1,6 @@
 // The state of the game, and what the player can do to it. This knows nothing about the screen.
 import ./attempts { Attempt, keeps_best }
-import ./autosave { Autosave }
+import ./autosave { Autosave, has_saved }
 import ./hints { hints_for }
 import ./levels { Level }
 import ./radio { Broadcast, Condition, cost }
@@ -26,6 +26,7 @@ pub type App {
   claim every method except [send_draft, undo, restart] {
     every at, attempt in old @attempts { @attempts[at].plan == attempt.plan }
   }
+  claim every method { (@autosave is none) == (old @autosave is none) }
   // Nothing else switches a broadcast that has conditions between recalling and sending back.
   claim every method except [switch_order, send_draft, undo, restart] {
     @draft.order == old @draft.order
@@ -50,8 +51,9 @@ pub spec fn loses_no_score(before: [Attempt], after: [Attempt]) -> Bool {
   }
 }
 
-pub spec fn has_nothing_to_lose(attempts: [Attempt]) -> Bool {
-  every attempt in attempts { attempt.plan.is_empty() and attempt.best_plan is none }
+pub spec fn has_nothing_to_lose(app: App) -> Bool {
+  if app.autosave is some(autosave) { return has_saved(autosave, app.attempts) }
+  every attempt in app.attempts { attempt.plan.is_empty() and attempt.best_plan is none }
 }
 
 // Everything is the same, apart from how it's saved and whether the player is asked about quitting.

@@ -2,7 +2,7 @@
 import ./attempts { Attempt }
 import ./levels { Level }
 import ./save_folder
-import ./saves { Save }
+import ./saves { Save, has_progress_of, holds }
 
 pub type Autosave {
   mine: Save,  // this window's game, as of the last try
@@ -13,11 +13,21 @@ pub type Autosave {
 pub fn Autosave.new(opened: Save) -> Autosave { Autosave { mine: opened, on_disk: opened } }
 
 pub fn Autosave.save_if_changed(edit self, attempts: [Attempt], level_index: Size) {
+  claim has_tried(self, attempts)
+  claim if not has_tried(old self, attempts) { Autosave.save called }
+
   if not @mine.is_of(attempts, level_index) { @save(attempts, level_index) }
 }
 
 // Each try saves the whole game, so one that works catches up on any that didn't.
 pub fn Autosave.save(edit self, attempts: [Attempt], level_index: Size) {
+  claim has_tried(self, attempts)
+
+  // The warning goes only when this game has been written.
+  claim if @failure is none {
+    any save_folder.save(written, _) returned _ { written == @mine }
+  }
+
   levels = attempts.map(attempt => attempt.level)
   @look_at_disk(levels)
   @mine.record(attempts, level_index, Clock.now(), @on_disk)
@@ -33,6 +43,8 @@ pub fn Autosave.save(edit self, attempts: [Attempt], level_index: Size) {
 // The file may have been removed or damaged since the last change, so this looks first. If it still
 // has everything, it's left alone, along with the level that another window may have moved to.
 pub fn Autosave.save_before_quitting(edit self, attempts: [Attempt], level_index: Size) {
+  claim has_tried(self, attempts)
+
   @look_at_disk(attempts.map(attempt => attempt.level))
   is_saved = @failure is none
     and @mine.is_of(attempts, level_index)
@@ -41,6 +53,16 @@ pub fn Autosave.save_before_quitting(edit self, attempts: [Attempt], level_index
 }
 
 pub fn Autosave.has_unsaved_progress(self) -> Bool { @on_disk.lacks_progress(@mine) }
+
+// The last try was to save these levels' broadcasts, bests and hints.
+pub spec fn has_tried(autosave: Autosave, attempts: [Attempt]) -> Bool {
+  holds(autosave.mine, attempts)
+}
+
+// The file had these levels' broadcasts and bests when it was last seen.
+pub spec fn has_saved(autosave: Autosave, attempts: [Attempt]) -> Bool {
+  has_tried(autosave, attempts) and has_progress_of(autosave.on_disk, autosave.mine)
+}
 
 fn Autosave.look_at_disk(edit self, levels: [Level]) {
   match save_folder.find(@mine.seed, levels) {

@@ -107,7 +107,7 @@ fn is_back_pressed() -> Bool {
 
 // A player who has typed q by mistake, next to w and 1, would otherwise lose what isn't saved.
 pub fn ask_to_quit(edit state: App) {
-  claim (ui.quit called) == (old state.is_asking_to_quit or has_nothing_to_lose(old state.attempts))
+  claim (ui.quit called) == (old state.is_asking_to_quit or has_nothing_to_lose(state))
   claim ui.quit called or state.is_asking_to_quit
   claim is_same_game(old state, state)
 

@@ -16,6 +16,9 @@ import ./save_folder
 import ./saves { Save }
 import ./view
 
+// Only an update writes a file. It takes turns with other windows, and is all or nothing.
+claim never uses files except [files.read, io.make_folders, io.update]
+
 const level_count = recipes.size
 const random_seeds = 1_000_000  // short enough to read off the screen and pass to a friend
 
@@ -59,7 +62,6 @@ fn run_on_screen(edit app: App) -> ui.Ending {
 fn choose_seed(options: Options) -> Int {
   if options.seed is some(seed) { return seed }
   if options.no_save { return Random.below(random_seeds) }
-
   if not options.new and save_folder.latest_seed() is some(latest) { return latest }
   loop {
     seed = Random.below(random_seeds)
@@ -71,6 +73,8 @@ fn choose_seed(options: Options) -> Int {
 }
 
 fn open_game(options: Options) -> App {
+  claim if succeeds { (result.autosave is none) == options.no_save }
+
   seed = choose_seed(options)
   levels = generate_levels(seed)
   level_index = options.level.map(number => number - 1)

@@ -47,18 +47,14 @@ pub fn find(seed: Int, levels: [Level]) -> Found {
 
 // Merges a window's game into its seed's save, while other windows wait. Returns what's then saved.
 pub fn save(mine: Save, levels: [Level]) -> Save {
+  claim if succeeds { io.update returned _ }
+
   file = file_for(mine.seed)
   if not io.exists(file) { io.make_folders(folder()) }
 
   var merged = copy mine
   io.update(file, wait: longest_wait, contents => {
-    on_disk = if contents is some(saved) {
-      Save.decode(saved, mine.seed, levels) else fail Damaged { file: file.display() }
-    } else {
-      Save.blank(mine.seed, levels.size)
-    }
-
-    merged = on_disk.merge(mine)
+    merged = mine.merge_into(contents, levels) else fail Damaged { file: file.display() }
     merged.encode().into_bytes()
   })
 

@@ -17,11 +17,18 @@ pub Save is Json { is_saved = true }
 
 // A seed that hasn't been played.
 pub fn Save.blank(seed: Int, level_count: Size) -> Save {
+  claim every saved in result.levels { saved.plan.is_empty() and saved.best_plan is none }
+
   unplayed = SavedLevel { plan: [], plan_changed: Moment.epoch(), best_plan: none, hints_taken: 0 }
   Save { seed, level_index: 0, levels: List.filled(level_count, unplayed) }
 }
 
 pub fn Save.encode(self) -> Text { json.encode(self) }
+
+pub proof fn reads_back(save: Save, levels: [Level]) {
+  require is_sound(save, levels)
+  claim Save.decode(save.encode(), save.seed, levels) == save
+}
 
 // Returns none if the save is damaged.
 pub fn Save.decode(contents: [u8], seed: Int, levels: [Level]) -> Save? {
@@ -60,6 +67,37 @@ pub fn Save.resume(self, levels: [Level]) -> List<Attempt>? {
   }
 
   attempts
+}
+
+// What to write in place of a file's contents, which are none if there's no file yet. Returns none
+// if they're damaged.
+pub fn Save.merge_into(self, contents: [u8]?, levels: [Level]) -> Save? {
+  require @levels.size == levels.size
+  claim if contents is some(saved) {
+    match Save.decode(saved, @seed, levels) {
+      some(was) => result is some(merged) and loses_nothing(was, merged)
+      none => result is none
+    }
+  } else {
+    result is not none
+  }
+
+  claim if result is some(merged) { merged.seed == @seed and loses_nothing(self, merged) }
+
+  // The game never damages a save itself.
+  claim if is_sound(self, levels) and result is some(merged) { is_sound(merged, levels) }
+
+  saved = contents else return Save.blank(@seed, levels.size).merge(self)
+  (try Save.decode(saved, @seed, levels)).merge(self)
+}
+
+// No best is worse or missing, no hint is uncounted, and no level's broadcasts are older.
+pub spec fn loses_nothing(before: Save, after: Save) -> Bool {
+  after.levels.size == before.levels.size and every at, was in before.levels {
+    is_as_good(after.levels[at].best_plan, was.best_plan)
+      and after.levels[at].hints_taken >= was.hints_taken
+      and after.levels[at].plan_changed >= was.plan_changed
+  }
 }
 
 // What the save becomes when a window saves its game over it.
@@ -112,6 +150,7 @@ pub spec fn is_as_good(best_plan: List<Broadcast>?, other: List<Broadcast>?) -> 
 // Whether merging a window's game into it would add a broadcast or a better best.
 pub fn Save.lacks_progress(self, mine: Save) -> Bool {
   require mine.levels.size == @levels.size
+  claim result == not has_progress_of(self, mine)
 
   for at, saved in @levels {
     merged = saved.merge(mine.levels[at])
@@ -121,6 +160,20 @@ pub fn Save.lacks_progress(self, mine: Save) -> Bool {
   }
 
   false
+}
+
+// It has a best that's as good as each of mine, and all of my broadcasts in each level where nobody
+// has changed them since.
+pub spec fn has_progress_of(save: Save, mine: Save) -> Bool {
+  save.levels.size == mine.levels.size and every at, saved in save.levels {
+    is_as_good(saved.best_plan, mine.levels[at].best_plan)
+      and (saved.plan_changed >= mine.levels[at].plan_changed
+        or begins_with(saved.plan, mine.levels[at].plan))
+  }
+}
+
+spec fn begins_with(plan: [Broadcast], start: [Broadcast]) -> Bool {
+  start.size <= plan.size and plan[..start.size] == start
 }
 
 // Whether it has exactly this game.

@@ -2,6 +2,7 @@
 import extra/term_ui as ui
 import extra/tui { Run, Style }
 import ./app { App, is_same_game, loses_no_score }
+import ./autosave { has_tried }
 import ./campaign { recipes }
 import ./dialogs
 import ./keypad
@@ -16,6 +17,9 @@ const screen_height = 24
 pub fn show(edit state: App) {
   // App's claims cover its methods. This also covers a key that replaces the whole state.
   claim loses_no_score(old state.attempts, state.attempts)
+
+  // No key's change is left for later.
+  claim if state.autosave is some(saving) { has_tried(saving, state.attempts) }
 
   // No screen has a way out of its own.
   claim never uses ui.quit except [dialogs.ask_to_quit]
