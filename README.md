@@ -36,10 +36,33 @@ aisle [^_^]   [^_^]   [^_^]   [^_^]   [x_x]   [^_^]  │                        
 It needs a UTF-8 terminal of at least 80 by 24.
 
     stet build
-    tmp/main                        # twelve new levels
+    tmp/main                        # your latest game, or twelve new levels
+    tmp/main --new                  # twelve new levels, keeping your other games
     tmp/main --level 12 --seed 1    # the level in the picture
+    tmp/main --list                 # a line for each saved game
+    tmp/main --no-save              # read and write nothing
 
-Nothing is saved. The same seed gives the same levels, and the scores show which seed you have.
+The same seed gives the same levels, and the scores show which seed you have.
+
+## Saving
+
+The game saves itself when you open a seed, and at each change. For each seed it keeps the level
+that you're on, and each level's broadcasts, best and count of hints. An unsent filter isn't kept.
+`--seed N` resumes that seed or starts it. Without it, you resume the one last opened or changed.
+
+Saves are in `$XDG_STATE_HOME/recall`, or if that variable isn't set, `~/.local/state/recall`. Each
+seed has a file, such as `seed-1.json`, and `recent.json` says which is the latest.
+
+- **To forget a seed,** quit any window that has it open, and remove its file:
+  `rm "${XDG_STATE_HOME:-$HOME/.local/state}/recall/seed-1.json"`.
+- **If saving fails,** the header says "NOT SAVED", and you can play on. Each change tries again,
+  and so does q, which asks first if a broadcast or a best would be lost. If you quit while the
+  warning shows, standard error says why.
+- **With two windows on one seed,** each level keeps the lower best, the higher count of hints, and
+  the broadcasts that were changed last. A window doesn't show the other's play until it's reopened.
+- **A damaged save,** which can't be read or doesn't fit its levels, is never overwritten or
+  removed. Opening it exits with status 1 and names the file, and so does `--list`. Other seeds
+  still open, and so does `--new`.
 
 ## Playing
 
@@ -77,9 +100,9 @@ The proofs are about calls that return. None of them rules out a panic, or a loo
 - Nothing beats par, in any level of any seed, and a level that allows sending back can't be won on
   par without it. The generator checks this for every level as it makes it, with a solver that's
   proved to miss no plan. That it ever finds a level that passes is only tested.
-- The score is the number of conditions that were broadcast. A game starts with no best scores.
-  Sending a winning broadcast records its score unless the best is as good. A best changes only to
-  the score of broadcasts that are out and have won.
+- The score is the number of conditions that were broadcast. A new game has no best scores.
+  Sending a winning broadcast records its score unless the best is as good. While you play, a best
+  changes only to the score of broadcasts that are out and have won.
 - Until you quit, no key loses a level's best score, makes it worse or changes the puzzle. This
   proof covers all of the code that handles the keys, and trusts the terminal library's own claims.
 - No action changes a level other than the one on the screen, and only sending, undoing and
@@ -87,10 +110,22 @@ The proofs are about calls that return. None of them rules out a panic, or a loo
   and no other, and a restart leaves none. Which key does which action is only tested.
 - Dropping conditions, one or all, never switches between RECALL and SEND BACK. Esc's action drops
   them all, and switches to RECALL if there were none.
-- Apart from Ctrl-C and signals, the game ends only when the question about quitting is open or no
-  level has a broadcast or a score. Asking, backing out and the keys of a terminal that's too small
-  change no broadcast, filter or score. That an open question is on the screen, and that it takes a
-  second q to answer it, are only tested.
+- Apart from Ctrl-C and signals, the game ends only when the question about quitting is open or
+  there's nothing to lose. Under `--no-save`, that's when no level has a broadcast or a score.
+  Otherwise it's when the game's record of the file has each best or one as good, and each level's
+  broadcasts or later ones. Asking, backing out and the keys of a terminal that's too small change
+  no broadcast, filter or score. That the record matches the file, that an open question is on the
+  screen, and that it takes a second q to answer it, are only tested.
+- Whatever is in a save, every best in the game wins its level, with the kinds of broadcast that it
+  allows. That's checked each time a save is read. A save that fits its levels reads back as it was
+  written, and a resumed game has exactly its broadcasts, bests and hints.
+- Merging a game into a save keeps each level's lower best, its higher count of hints, and the
+  broadcasts with the later date. Broadcasts that haven't changed get no new date. Merging refuses a
+  damaged save, and two sound ones make a sound one. That this is what reaches the right file, and
+  that the dates put changes in order, are only tested.
+- The game tries to save a change of broadcasts, bests or hints as it handles the key, and counts
+  that as working only if the write succeeded. Files are only written by the library's
+  all-or-nothing update, and none is removed. That the header then warns is only tested.
 
 ## What's only tested
 
@@ -108,3 +143,6 @@ The proofs are about calls that return. None of them rules out a panic, or a loo
 - The hints. Typing what they say wins every level of ten seeds on par.
 - The options, the help, and that the question about quitting fits in 40 by 6. src/window.tests
   plays the whole game in a simulated window, and test/run.stet plays the built program.
+- Coming back. src/saving.tests kills the game, cuts the power and fails the disk as one or two
+  windows save, and src/playing.tests plays three windows against the plain model. The latest seed,
+  `--new`, `--list` and that `--no-save` touches no file are only tested too.
