@@ -1,17 +1,20 @@
 # Notes
 
 ## Open questions
-None.
+- Which broadcast should u take back after f? The ticket for f doesn't say. Taking the bottom one
+  would leave the robots where they never stood, against rule 6. So u takes back the one that was
+  sent last, even if it's at the top.
 
 ## Rules that must always hold
-1. A broadcast moves every robot that matches it, and no others.
+1. A robot obeys the lowest broadcast in the list that matches it, whichever keys built the list. A
+   broadcast moves no robot that it doesn't match.
 2. Any broadcasts that gather exactly the faulty robots win, however many they are. Nothing wins
    while a faulty robot is loose or a healthy one is gathered.
 3. Every level can be won at par, with the kinds of broadcast that it allows.
 4. No level has a shortcut: par is the fewest conditions that win it.
 5. My score is the number of conditions that I broadcast. My best is one that I really won with,
    and it never gets worse.
-6. Undo puts every robot back where it was before the last broadcast.
+6. Undo puts every robot back where it was before the last broadcast that I sent, by Enter or by f.
 7. The screen tells the truth about which robots are faulty, matched and gathered, in its words and
    its colors as well as its characters.
 8. One press of q never loses a broadcast or a score, unless the question was already on the screen.
@@ -24,6 +27,7 @@ None.
     game is killed in the middle of saving.
 13. Every best that I'm shown really wins its level, whatever is in the save.
 14. A damaged save is never overwritten or removed, even if it's damaged while I play.
+15. f never changes, drops or reorders the broadcasts that were already out.
 
 ## Other rules
 - A level has 12 to 24 robots, no two alike, and at least three of them are faulty.
@@ -31,10 +35,15 @@ None.
 - A filter with no conditions is allowed in every level. It matches every robot and costs nothing.
 - A filter that contradicts itself can be broadcast. It moves nobody, and its conditions count.
 - Undo makes the broadcast the current filter again, in place of any that was being built. Undone
-  conditions don't count.
+  conditions don't count. It goes back through the broadcasts in the order that I sent them, even
+  after I quit and come back.
+- f works in every level, and with no broadcasts out it does what Enter does. It does nothing where
+  Enter would carry on after a win, while a dialog is open, or while the terminal is too small.
+- A long list scrolls to the end that changed: the top for f or its undo, and the bottom for Enter
+  or its undo.
 - Each level keeps its broadcasts while you visit another. A filter that wasn't sent is dropped.
-- Sending, x and a change of level start a fresh RECALL. An Esc that closes a dialog does nothing
-  else.
+- Sending by Enter or f, x and a change of level start a fresh RECALL. An Esc that closes a dialog
+  does nothing else.
 - Hints cost nothing, but the scores say how many were asked for. After the last, they start over.
   There are none while the level is won.
 - q tries to save, and asks only if a broadcast or a best would still be lost. It doesn't ask for
