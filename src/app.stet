@@ -1,9 +1,9 @@
 // The state of the game, and what the player can do to it. This knows nothing about the screen.
-import ./attempts { Attempt, keeps_best }
+import ./attempts { Attempt, joined, keeps_best, latest_end }
 import ./autosave { Autosave, has_saved }
 import ./hints { hints_for }
 import ./levels { Level }
-import ./radio { Broadcast, Condition, cost }
+import ./radio { Broadcast, Condition, End, cost }
 import ./robots { Feature }
 import ./saves { Save, holds, is_sound }
 
@@ -130,14 +130,14 @@ pub fn App.switch_order(edit self) {
   }
 }
 
-pub fn App.send_draft(edit self) {
+pub fn App.send_draft(edit self, end: End) {
   claim @level_index == old @level_index
-  claim @attempt().plan == (old self).attempt().plan + [old @draft]
+  claim @attempt().plan == joined((old self).attempt().plan, old @draft, end)
   claim if @attempt().is_won() {
     @attempt().best_plan is some(best) and cost(best) <= cost(@attempt().plan)
   }
 
-  @attempts[@level_index].send(@draft) catch _ {
+  @attempts[@level_index].send(@draft, end) catch _ {
     prove false  // The proof shows that this is never reached.
     panic("the draft's order is one that the level allows")
   }
@@ -151,7 +151,8 @@ pub fn App.undo(edit self) {
   claim if (old self).attempt().plan.is_empty() {
     @attempt().plan.is_empty() and @draft == old @draft
   } else {
-    @attempt().plan + [@draft] == (old self).attempt().plan
+    joined(@attempt().plan, @draft, latest_end((old self).attempt().ends))
+      == (old self).attempt().plan
   }
 
   if @attempts[@level_index].undo() is some(last) { @draft = last }

@@ -1,14 +1,20 @@
 // The player's go at one level: the broadcasts that are out, and the best win so far.
 import ./levels { Level, gathers_exactly, is_allowed, wins }
-import ./radio { Broadcast, condition_count, cost, describes, ends_gathered, gathers, only_recalls }
+import ./radio {
+  Broadcast, End, condition_count, cost, describes, ends_gathered, gathers, only_recalls,
+}
 import ./robots { Robot }
 
 pub type Attempt {
   pub readonly level: Level,
   pub readonly plan: List<Broadcast> = [],
+  // Where each broadcast was sent, oldest first, so that undo can find the latest. It begins with
+  // the first that went to the top, since all that came before that one went to the bottom.
+  pub readonly ends: List<End> = [],
   pub readonly hints_taken: Size = 0,
   pub readonly best_plan: List<Broadcast>? = none,
 }
+  claim @ends.size <= @plan.size
   // A best score always comes from broadcasts that won.
   claim if @best_plan is some(best) { gathers_exactly(best, @level.roster) }
   // Nobody is sent back before the levels that allow it.
@@ -93,20 +99,29 @@ pub fn Attempt.best(self) -> Int? {
   @best_plan.map(best => condition_count(best))
 }
 
-pub fn Attempt.send(edit self, broadcast: Broadcast) {
+// The plan with one more broadcast. The others stay as they were, and in their order.
+pub spec fn joined(plan: [Broadcast], broadcast: Broadcast, end: End) -> [Broadcast] {
+  if end is :top { [broadcast] + plan } else { plan + [broadcast] }
+}
+
+// Where the latest broadcast went.
+pub spec fn latest_end(ends: [End]) -> End { ends.last() else :bottom }
+
+pub fn Attempt.send(edit self, broadcast: Broadcast, end: End = :bottom) {
   claim fails == (broadcast.order is :send_back and not @level.allows_send_back)
-  claim if fails { self == old self } else { @plan == old @plan + [broadcast] }
+  claim if fails { self == old self } else { @plan == joined(old @plan, broadcast, end) }
   claim @level == old @level
 
-  // It moves every robot that it describes, and no others.
+  // It moves every robot that it describes, unless one below it does too, and no others.
   claim if succeeds {
     every robot: Robot {
       ends_gathered(@plan, robot)
-        == if describes(broadcast.filter, robot) {
-          broadcast.order is :recall
-        } else {
-          ends_gathered(old @plan, robot)
-        }
+        == if describes(broadcast.filter, robot)
+            and not (end is :top and any below in old @plan { describes(below.filter, robot) }) {
+              broadcast.order is :recall
+            } else {
+              ends_gathered(old @plan, robot)
+            }
     }
   }
 
@@ -119,22 +134,25 @@ pub fn Attempt.send(edit self, broadcast: Broadcast) {
   claim @best_plan == old @best_plan or @best_plan == @plan
 
   if broadcast.order is :send_back and not @level.allows_send_back { fail SendBackLocked {} }
-  @plan.push(broadcast)
+  if end is :top { @plan.insert(0, broadcast) } else { @plan.push(broadcast) }
+  if end is :top or not @ends.is_empty() { @ends.push(end) }
   if @is_won() and not (@best() is some(best) and best <= @score()) { @best_plan = @plan }
 }
 
-// Takes back the last broadcast, and returns it.
+// Takes back the broadcast that was sent last, whichever end it's at, and returns it.
 pub fn Attempt.undo(edit self) -> Broadcast? {
-  claim old @plan == if result is some(last) { @plan + [last] } else { [] }
+  claim old @plan
+    == if result is some(last) { joined(@plan, last, latest_end(old @ends)) } else { [] }
   claim @level == old @level and @best_plan == old @best_plan
 
-  @plan.pop()
+  if @ends.pop() is some(:top) { @plan.remove(0) } else { @plan.pop() }
 }
 
 pub fn Attempt.restart(edit self) {
   claim @plan.is_empty() and @level == old @level and @best_plan == old @best_plan
 
   @plan.clear()
+  @ends.clear()
 }
 
 pub fn Attempt.take_hint(edit self) {

@@ -52,15 +52,52 @@ test "a hint changes neither the broadcasts nor the best score" {
   expect attempt.hints_taken == 1 and attempt.best() == 3 and attempt.score() == 4
 }
 
-test "undo puts every robot back" (plan: List<Broadcast>, last: Broadcast) {
+test "a broadcast at the top moves only the robots that none below it matches" {
+  var attempt = after(send_back_level(), [send_back([has(:aisle(4))])])
+  attempt.send(recall([has(:color(:yellow))]), :top)
+  expect attempt.plan == send_back_level().solution and attempt.best() == 2
+
+  attempt.send(send_back([has(:color(:yellow))]), :top)
+  expect attempt.is_won() and attempt.score() == 3 and attempt.best() == 2
+
+  attempt.send(recall([]), :top)
+  expect attempt.gathered() == [true, true, true, true, true, false]
+}
+
+test "a send-back can't go to the top where the level doesn't allow one" {
+  var attempt = Attempt.new(recall_level())
+  expect attempt.send(send_back([]), :top) fails SendBackLocked {}
+}
+
+test "undo retraces broadcasts that went to either end" (sends: List<(Broadcast, End)>) {
+  var attempt = Attempt.new(send_back_level()), earlier = List<Attempt>()
+  for (broadcast, end) in sends {
+    earlier.push(attempt)
+    attempt.send(broadcast, end)
+  }
+
+  for at, before in reverse earlier {
+    expect attempt.undo() == sends[at].0
+    expect attempt.plan == before.plan and attempt.gathered() == before.gathered()
+  }
+}
+
+test "undo puts every robot back" (plan: List<Broadcast>, last: Broadcast, end: End) {
   var attempt = after(send_back_level(), plan)
   before = attempt.gathered()
-  attempt.send(last)
+  attempt.send(last, end)
   expect attempt.undo() == last
   expect attempt.gathered() == before
 }
 
 test "there's nothing to undo at the start" {
   var attempt = Attempt.new(recall_level())
+  expect attempt.undo() is none
+}
+
+test "there's nothing to undo after a restart" {
+  var attempt = Attempt.new(recall_level())
+  attempt.send(recall([]), each(End.all))
+  attempt.restart()
   expect attempt.undo() is none
 }

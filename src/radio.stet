@@ -9,6 +9,9 @@ pub type Order = recall | send_back
 // An order to every robot that meets all of the filter's conditions.
 pub data Broadcast { order: Order = :recall, filter: List<Condition> = [] }
 
+// Where a new broadcast joins the list. The list always goes out from the top.
+pub type End = top | bottom
+
 pub fn Condition.is_met_by(self, robot: Robot) -> Bool { robot.has(@feature) == @is_wanted }
 
 // The rule for matching, written without the code's helpers.

@@ -71,7 +71,7 @@ fn commands(edit state: App) {
   if state.is_finished() {
     if ui.is_pressed(:enter, help: "carry on") { state.carry_on() }
   } else if ui.is_pressed(:enter, help: "send") {
-    state.send_draft()
+    state.send_draft(:bottom)
   }
 
   if state.attempt().level.allows_send_back and ui.is_pressed(:tab, help: "switch") {
