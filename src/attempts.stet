@@ -43,29 +43,38 @@ pub fn Attempt.new(take level: Level) -> Attempt {
 pub fn Attempt.resume(
   level: Level,
   plan: List<Broadcast>,
+  ends: List<End>,
   hints_taken: Size,
   best_plan: List<Broadcast>?,
 ) -> Attempt? {
-  claim (result is not none) == fits(level, plan, best_plan)
+  claim (result is not none) == fits(level, plan, ends, best_plan)
   claim if result is some(resumed) {
     resumed.level == level
       and resumed.plan == plan
+      and resumed.ends == ends
       and resumed.hints_taken == hints_taken
       and resumed.best_plan == best_plan
   }
 
+  if ends.size > plan.size { return none }
   if not (level.allows_send_back or only_recalls(plan)) { return none }
   if best_plan is some(best) {
     if not (level.allows_send_back or only_recalls(best)) { return none }
     if not wins(best, level.roster) { return none }
   }
 
-  Attempt { level, plan, hints_taken, best_plan }
+  Attempt { level, plan, ends, hints_taken, best_plan }
 }
 
-// The level allows all of these broadcasts, and the best ones win it.
-pub spec fn fits(level: Level, plan: [Broadcast], best_plan: List<Broadcast>?) -> Bool {
+// The level allows all of these broadcasts, each end has one, and the best ones win the level.
+pub spec fn fits(
+  level: Level,
+  plan: [Broadcast],
+  ends: [End],
+  best_plan: List<Broadcast>?,
+) -> Bool {
   is_allowed(plan, level.allows_send_back)
+    and ends.size <= plan.size
     and if best_plan is some(best) {
       is_allowed(best, level.allows_send_back) and gathers_exactly(best, level.roster)
     }

@@ -2,10 +2,11 @@
 import json { Json }
 import ./attempts { Attempt, fits }
 import ./levels { Level }
-import ./radio { Broadcast, condition_count, cost }
+import ./radio { Broadcast, End, condition_count, cost }
 
 pub data SavedLevel {
   plan: List<Broadcast>,
+  ends: List<End> = [],         // as in Attempt, so that undo works the same after coming back
   plan_changed: Moment,         // settles which of two windows' plans is kept
   best_plan: List<Broadcast>?,  // the broadcasts and not their score, so that it can be checked
   hints_taken: Size,
@@ -14,6 +15,7 @@ pub data SavedLevel {
 pub data Save { seed: Int, level_index: Size, levels: List<SavedLevel> }
 
 pub Save is Json { is_saved = true }
+pub SavedLevel is Json { omits_defaults = true }
 
 // A seed that hasn't been played.
 pub fn Save.blank(seed: Int, level_count: Size) -> Save {
@@ -41,13 +43,14 @@ pub fn Save.decode(contents: [u8], seed: Int, levels: [Level]) -> Save? {
 pub spec fn is_sound(save: Save, levels: [Level]) -> Bool {
   save.levels.size == levels.size
     and save.level_index < levels.size
-    and every at, saved in save.levels { fits(levels[at], saved.plan, saved.best_plan) }
+    and every at, saved in save.levels { fits(levels[at], saved.plan, saved.ends, saved.best_plan) }
 }
 
 // The save has exactly these levels' broadcasts, bests and hints.
 pub spec fn holds(save: Save, attempts: [Attempt]) -> Bool {
   save.levels.size == attempts.size and every at, attempt in attempts {
     save.levels[at].plan == attempt.plan
+      and save.levels[at].ends == attempt.ends
       and save.levels[at].best_plan == attempt.best_plan
       and save.levels[at].hints_taken == attempt.hints_taken
   }
@@ -63,7 +66,9 @@ pub fn Save.resume(self, levels: [Level]) -> List<Attempt>? {
   if @levels.size != levels.size or @level_index >= levels.size { return none }
   var attempts = List<Attempt>()
   for at, saved in @levels {
-    attempts.push(try Attempt.resume(levels[at], saved.plan, saved.hints_taken, saved.best_plan))
+    attempts.push(
+      try Attempt.resume(levels[at], saved.plan, saved.ends, saved.hints_taken, saved.best_plan)
+    )
   }
 
   attempts
@@ -116,6 +121,7 @@ fn SavedLevel.merge(self, mine: SavedLevel) -> SavedLevel {
   var merged = copy self
   if mine.plan_changed > @plan_changed {
     merged.plan = mine.plan
+    merged.ends = mine.ends
     merged.plan_changed = mine.plan_changed
   }
 
@@ -136,6 +142,7 @@ fn SavedLevel.beats(self, other: SavedLevel) -> Bool {
 pub spec fn is_merged(saved: SavedLevel, mine: SavedLevel, merged: SavedLevel) -> Bool {
   latest = if mine.plan_changed > saved.plan_changed { mine } else { saved }
   merged.plan == latest.plan
+    and merged.ends == latest.ends
     and merged.plan_changed == latest.plan_changed
     and (merged.best_plan == saved.best_plan or merged.best_plan == mine.best_plan)
     and is_as_good(merged.best_plan, saved.best_plan)
@@ -183,11 +190,15 @@ pub fn Save.is_of(self, attempts: [Attempt], level_index: Size) -> Bool {
 
   for at, attempt in attempts {
     saved = @levels[at]
-    if saved.plan != attempt.plan or saved.best_plan != attempt.best_plan { return false }
+    if not saved.has_plan_of(attempt) or saved.best_plan != attempt.best_plan { return false }
     if saved.hints_taken != attempt.hints_taken { return false }
   }
 
   @level_index == level_index
+}
+
+fn SavedLevel.has_plan_of(self, attempt: Attempt) -> Bool {
+  @plan == attempt.plan and @ends == attempt.ends
 }
 
 // Brings a window's own copy up to date with its game. A plan that has changed is dated after the
@@ -198,7 +209,9 @@ pub fn Save.record(edit self, attempts: [Attempt], level_index: Size, now: Momen
 
   // So merely visiting a level replaces no other window's broadcasts.
   claim every at, was in old @levels {
-    if was.plan == attempts[at].plan { @levels[at].plan_changed == was.plan_changed }
+    if was.plan == attempts[at].plan and was.ends == attempts[at].ends {
+      @levels[at].plan_changed == was.plan_changed
+    }
   }
 
   @level_index = level_index
@@ -207,7 +220,8 @@ pub fn Save.record(edit self, attempts: [Attempt], level_index: Size, now: Momen
     next = max(now, max(was.plan_changed, on_disk.levels[at].plan_changed) + 1us)
     SavedLevel {
       plan: attempt.plan,
-      plan_changed: if attempt.plan == was.plan { was.plan_changed } else { next },
+      ends: attempt.ends,
+      plan_changed: if was.has_plan_of(attempt) { was.plan_changed } else { next },
       best_plan: attempt.best_plan,
       hints_taken: attempt.hints_taken,
     }

@@ -32,6 +32,23 @@ test "any broadcasts and hints read back" (plan: List<Broadcast>, hints_taken: S
   expect decode_sample(save.encode()) == save
 }
 
+test "undo takes the bottom broadcast from a save that has no ends, as older ones don't" {
+  var attempts = sample_save().resume(sample_levels()) else panic("it doesn't fit")
+  expect attempts[1].undo() == send_back([has(:drive(:legs))])
+  expect attempts[1].undo() == recall([]) and attempts[1].undo() is none
+}
+
+test "undo goes back in the same order after a save" (sends: List<(Broadcast, End)>) {
+  var attempts = sample_levels().map(level => Attempt.new(level))
+  for (broadcast, end) in sends { attempts[1].send(broadcast, end) }
+
+  var save = Save.blank(-7, 2)
+  save.record(attempts, 1, Moment.from_seconds(1), Save.blank(-7, 2))
+  read_back = decode_sample(save.encode()) else panic("it's damaged")
+  var resumed = read_back.resume(sample_levels()) else panic("it doesn't fit")
+  for _, (broadcast, _) in reverse sends { expect resumed[1].undo() == broadcast }
+}
+
 test "a save that's cut anywhere is damaged" {
   for size in 0..sample_text.size { expect decode_sample(sample_text.bytes[..size]) is none }
 }
@@ -40,7 +57,7 @@ test "a save that doesn't fit its levels is damaged" {
   // These gather just the faulty robots, but the first level doesn't allow sending back.
   sends_back = recall_level().solution + [send_back([has(:color(:blue))])]
   var save = sample_save()
-  match each(0..8) {
+  match each(0..9) {
     0 => save.levels[0].best_plan = [recall([has(:color(:yellow)), lacks(:aisle(4))])]
     1 => save.levels[1].best_plan = List<Broadcast>()
     2 => save.levels[0].best_plan = sends_back
@@ -48,6 +65,7 @@ test "a save that doesn't fit its levels is damaged" {
     4 => save.level_index = 2
     5 => save.levels.push(save.levels[1])
     6 => save = Save.blank(-7, 1)
+    7 => save.levels[1].ends = [:top, :bottom, :top]
     else => save.seed = 7
   }
 
@@ -110,4 +128,18 @@ test "a change that's saved late doesn't replace one that was made after it" {
   first.save(300, edit on_disk)
   expect on_disk.levels[0].plan == [recall([])]
   expect on_disk.levels[0].best_plan == recall_level().solution
+}
+
+test "the broadcasts that were changed last keep their own order of undoing" {
+  (red, blue) = (recall([has(:color(:red))]), recall([has(:color(:blue))]))
+  var first = Player {}, second = Player {}, on_disk = Save.blank(1, 1)
+  first.attempt.send(blue)
+  first.attempt.send(red, :top)
+  first.save(100, edit on_disk)
+  expect on_disk.levels[0].plan == [red, blue] and on_disk.levels[0].ends == [:top]
+
+  for broadcast in [red, blue] { second.attempt.send(broadcast) }
+  second.save(200, edit on_disk)
+  first.save(300, edit on_disk)
+  expect on_disk.levels[0].plan == [red, blue] and on_disk.levels[0].ends.is_empty()
 }
