@@ -13,11 +13,14 @@ pub fn Message.order(self) -> Str {
   if @is_recall { "RECALL" } else { "SEND BACK" }
 }
 
+// A broadcast, and how things stood just before it was sent.
+pub data Snapshot { message: Message, is_first: Bool, sent: List<Message>, gathered: List<Bool> }
+
 pub data Floor {
   level: Level,
   gathered: List<Bool>,  // for each line of the roster
   sent: List<Message> = [],
-  snapshots: List<List<Bool>> = [],  // who was gathered before each broadcast
+  snapshots: List<Snapshot> = [],
   best: Int? = none,
   hints: Int = 0,
   changed_on: Int = 0,  // the turn on which a game that saves last changed what's sent
@@ -29,11 +32,12 @@ pub fn Floor.score(self) -> Int { @sent.sum(message => message.conditions.size) 
 
 pub fn Floor.is_won(self) -> Bool { @gathered == @level.roster.map(entry => entry.is_faulty) }
 
-fn Floor.send(edit self, message: Message) {
-  @sent.push(message)
-  @snapshots.push(@gathered)
+fn Floor.send(edit self, message: Message, is_first: Bool) {
+  @snapshots.push(Snapshot { message, is_first, sent: @sent, gathered: @gathered })
+  @sent.insert(if is_first { 0 } else { @sent.size }, message)
   for at, entry in @level.roster {
-    if fits(message.description(), entry.robot) { @gathered[at] = message.is_recall }
+    lowest = @sent.last_where(listed => fits(listed.description(), entry.robot))
+    @gathered[at] = lowest is some(obeyed) and obeyed.is_recall
   }
 
   if @is_won() { @best = min(@score(), @best else @score()) }
@@ -46,6 +50,7 @@ pub data PlainGame {
   at: Size,
   draft: Message = Message {},
   page: Page = :warehouse,
+  shows_top: Bool = false,  // of a list that's too long for the radio
   is_too_small: Bool = false,
   is_asking: Bool = false,  // whether to quit
   has_quit: Bool = false,
@@ -79,6 +84,7 @@ pub fn PlainGame.has_something_to_lose(self) -> Bool {
 
 pub fn PlainGame.resize(edit self, columns: Int, rows: Int) {
   @is_too_small = columns < 80 or rows < 24
+  if @is_too_small { @shows_top = false }
 }
 
 pub fn PlainGame.press(edit self, key: Char) {
@@ -100,17 +106,21 @@ fn PlainGame.press_in_warehouse(edit self, key: Char) {
   match key {
     '\r' if @is_finished() and @at + 1 == @floors.size => @page = :scores
     '\r' if @is_finished() => @visit(@at + 1)
-    '\r' => {
+    'f' if @is_finished() => {}
+    '\r' | 'f' => {
       message = replace(edit @draft, Message {})
-      @floors[@at].send(message)
+      @floors[@at].send(message, is_first: key == 'f')
+      @shows_top = key == 'f'
     }
     '\t' => if @floor().level.allows_send_back { @draft.is_recall = not @draft.is_recall }
     '\x7f' => _ = @draft.conditions.pop()
     '\x1b' if @draft.conditions.size > 0 => @draft.conditions = []
     '\x1b' => @draft.is_recall = true
-    'u' => if @floors[@at].sent.pop() is some(last) {
-      @draft = last
-      @floors[@at].gathered = @floors[@at].snapshots.pop() else panic("there's no snapshot")
+    'u' => if @floors[@at].snapshots.pop() is some(last) {
+      @draft = last.message
+      @floors[@at].sent = last.sent
+      @floors[@at].gathered = last.gathered
+      @shows_top = last.is_first
     }
     'x' => {
       @floors[@at] = Floor {
@@ -132,7 +142,7 @@ fn PlainGame.press_in_warehouse(edit self, key: Char) {
 }
 
 fn PlainGame.visit(edit self, at: Int) {
-  if 0 <= at < @floors.size { (@at, @draft) = (at, Message {}) }
+  if 0 <= at < @floors.size { (@at, @draft, @shows_top) = (at, Message {}, false) }
 }
 
 fn PlainGame.press_trait(edit self, key: Char) {

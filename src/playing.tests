@@ -95,7 +95,7 @@ fn expect_true_game(screen: Screen, model: PlainGame) {
   expect text_of(screen[0]).contains("NOT SAVED") == model.is_not_saved
   expect_true_score(screen, floor)
   expect_true_picture(screen, floor, model.draft)
-  expect_true_radio(screen, floor)
+  expect_true_radio(screen, floor, model.shows_top)
   expect_true_draft(screen, floor, model.draft)
 }
 
@@ -126,7 +126,7 @@ fn expect_true_picture(screen: Screen, floor: Floor, draft: Message) {
   expect sightings(picture) == truth.sorted_by(sighting => sighting.robot.aisle)
 }
 
-fn expect_true_radio(screen: Screen, floor: Floor) {
+fn expect_true_radio(screen: Screen, floor: Floor, shows_top: Bool) {
   var faulty = 0, rightly = 0, wrongly = 0
   for at, entry in floor.level.roster {
     if entry.is_faulty { faulty += 1 }
@@ -146,10 +146,16 @@ fn expect_true_radio(screen: Screen, floor: Floor) {
     log.add("{at + 1} {message.order()} {message.description()}")
   }
 
-  // Lines wrap, so the spaces are left out. A list that has a scroll bar shows just its end.
+  // Lines wrap, so the spaces are left out. A list that has a scroll bar shows just one end.
   shown = panel[3..].map(row => text_of(row)).join("").replace(" ", "")
   if shown.contains("┃") {
-    expect shown.ends_with("┃") and log.replace(" ", "").ends_with(shown.replace("┃", ""))
+    if shows_top {
+      expect text_of(panel[3]).ends_with("┃")
+      expect log.replace(" ", "").starts_with(shown.replace("┃", ""))
+    } else {
+      expect shown.ends_with("┃") and log.replace(" ", "").ends_with(shown.replace("┃", ""))
+    }
+
     expect panel[3..].all(row => not text_of(row).trim_suffix("┃").is_blank())
   } else {
     expect shown == log.replace(" ", "")
@@ -226,6 +232,27 @@ test "every level's screen is true through a win, undos, a second win and a rest
   game.play("xh")
 }
 
+test "every level is won on par backward, and undone a step at a time" {
+  set_time_limit(120s)
+  var game = Match.new(1, each(0..12))
+  steps = game.solution_keys().trim_suffix("\r").split('\r').list()
+  for keys in steps.reversed() { game.play("{keys}f") }
+  expect game.model.floor().best == game.model.floor().level.par
+  game.play("f" + "u".repeat(steps.size))
+  expect game.model.floor().sent.is_empty()
+}
+
+test "the screen is true as a list outgrows the radio at both ends, and shrinks again" {
+  set_time_limit(120s)
+  var game = Match.new(1, 11), rng = random.new(each(0..6))
+  for _ in 0..20 {
+    for _ in 0..rng.below(3) { game.play("{phrases[rng.below(phrases.size)].key}") }
+    game.play(["f", "f", "\tf", "\r", "\t\r", "fu\r", "\ruf", "fpn"][rng.below(8)])
+  }
+
+  game.play("u".repeat(20))
+}
+
 test "the scores are true as every level is won over par, and then on par" {
   set_time_limit(120s)
   var game = Match.new(2, 0)
@@ -252,7 +279,7 @@ test "the screen is true after every key of a long game" {
   for _ in 0..150 {
     game.play(match rng.below(20) {
       0..=7 => "{phrases[rng.below(phrases.size)].key}".repeat(rng.between(1, 3))
-      8..=11 => "\r"
+      8..=11 => if rng.below(3) == 0 { "f" } else { "\r" }
       12 => "\x1b\x1b" + game.solution_keys()
       else => "{Char("\t\tuu\x7f\x1bxhnps"[rng.below(11)])}"
     })
@@ -286,13 +313,13 @@ test "any key does the right thing on any screen, whatever there is to lose" {
     }
   }
 
-  game.press_unless_over(each('q', '\r', '\x1b', 'x'))
+  game.press_unless_over(each('q', '\r', '\x1b', 'x', 'f'))
   game.resize(80, 24)
 }
 
 test "the screen is true, and nothing is lost unasked, as the terminal changes size" {
   set_time_limit(120s)
-  keys = "qqq\r\r\r\x1b\x1b\x1b\t\x7fyc4uxhnps?"
+  keys = "qqq\r\r\r\x1b\x1b\x1b\t\x7fyc4fuxhnps?"
   sizes = [(80, 24), (80, 24), (80, 24), (79, 24), (80, 23), (40, 6), (200, 10), (50, 60)]
   var game = sample_match(), rng = random.new(each(0..8))
   for _ in 0..400 {
@@ -311,8 +338,10 @@ test "the screen is true, and nothing is lost unasked, as the terminal changes s
 test "any key does the right thing to a recall or a send-back, however it was begun" {
   set_time_limit(120s)
   var game = sample_match()
-  game.play("ny\r" + each("", "\t") + each("", "r", "rr4") + each("", "\ru"))
-  game.play(each("\x1b", "\x7f", "\t", "\r", "r", "u", "x", "h", "n", "p", "s", "?\x1b", "q\x1b"))
+  game.play("ny\r" + each("", "\t") + each("", "r", "rr4") + each("", "\ru", "fu"))
+  game.play(
+    each("\x1b", "\x7f", "\t", "\r", "f", "r", "u", "x", "h", "n", "p", "s", "?\x1b", "q\x1b")
+  )
 }
 
 // Opens a window on the sample levels, as they're saved.

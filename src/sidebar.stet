@@ -22,10 +22,16 @@ pub fn show(attempt: Attempt) {
 
     if ui.is_pressed(:up) { ui.scroll_by("plan", -1) }
     if ui.is_pressed(:down) { ui.scroll_by("plan", 1) }
-    if ui.has_changed("count", "{attempt.plan.size}") and not attempt.plan.is_empty() {
-      ui.scroll_to("plan", attempt.plan.size - 1)
-    }
+    scroll_to_change(attempt)
   })
+}
+
+// Shows the end of the list where a broadcast has just been sent or taken back.
+fn scroll_to_change(attempt: Attempt) {
+  is_at_top = ui.has_changed("sent to the top", "{attempt.ends.count(end => end is :top)}")
+  if ui.has_changed("count", "{attempt.plan.size}") and not attempt.plan.is_empty() {
+    ui.scroll_to("plan", if is_at_top { 0 } else { attempt.plan.size - 1 })
+  }
 }
 
 fn tally(attempt: Attempt) {

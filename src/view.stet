@@ -70,8 +70,9 @@ fn game(edit state: App) {
 fn commands(edit state: App) {
   if state.is_finished() {
     if ui.is_pressed(:enter, help: "carry on") { state.carry_on() }
-  } else if ui.is_pressed(:enter, help: "send") {
-    state.send_draft(:bottom)
+  } else {
+    if ui.is_pressed(:enter, help: "send") { state.send_draft(:bottom) }
+    if ui.is_pressed(:char('f')) { state.send_draft(:top) }
   }
 
   if state.attempt().level.allows_send_back and ui.is_pressed(:tab, help: "switch") {

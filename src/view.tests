@@ -118,6 +118,27 @@ test "a long list of broadcasts shows its end, and scrolls" {
   expect screen_after(hundred + to_the_top + "y\r").contains("101 RECALL yellow")
 }
 
+test "f and its undo scroll a long list to the top, and Enter and its undo to the end" {
+  hundred = "g\r" + "b\r".repeat(98) + "r\r"
+  expect screen_after(hundred + "yf").contains("1 RECALL yellow")
+  expect screen_after(hundred + "yf\x1b[B").contains("12 RECALL blue")
+  expect screen_after(hundred + "yf" + "\x1b[B".repeat(100) + "u").contains("1 RECALL green")
+  expect screen_after(hundred + "yfg\r").contains("102 RECALL green")
+  expect screen_after(hundred + "yfg\ru").contains("101 RECALL red")
+}
+
+test "with no broadcasts out, f does what Enter does" {
+  keys = each("", "y", "yc44", "n\tr", "y\rxb", "rryyggbb11223344ccddeewwttll")
+  after = each("", "u", "b\ru", "b\ruu")
+  expect screen_after(keys + "f" + after) == screen_after(keys + "\r" + after)
+}
+
+test "after a win, f sends only a broadcast that has been begun" {
+  expect screen_after("yc44\rf") == screen_after("yc44\r")
+  expect screen_after("yc44\rbf").contains("1 RECALL blue")
+  expect screen_after("ny\r\t4\r\tf").contains("1 SEND BACK everyone")
+}
+
 test "the header and the verdict are solid bars" {
   var state = sample_game(), session = ui.Session.new((80, 24))
   session.send_keys("yc44\r")
