@@ -74,9 +74,8 @@ pub fn PlainGame.has_something_to_lose(self) -> Bool {
   for at, floor in @floors {
     if floor.best is some(best) and best < (saved[at].best else best + 1) { return true }
     if floor.changed_on <= saved[at].changed_on { continue }
-    for step, message in floor.sent {
-      if saved[at].sent.get(step) != message { return true }
-    }
+    is_undone = saved[at].snapshots.any(snapshot => snapshot.sent == floor.sent)
+    if floor.sent != saved[at].sent and not is_undone { return true }
   }
 
   false

@@ -368,7 +368,7 @@ test "three windows play, quit and come back, as saving fails and recovers"
     with Env = FakeEnv { vars: Map.of_pairs([("XDG_STATE_HOME", "state")]) },
       Fs, Disk, FileInfo, FileControl = FakeDisk.new() {
   set_time_limit(120s)
-  keys = "qqq\r\r\r\x1b\x1b\tyc4uuxhhnnpps"
+  keys = "qqq\r\r\r\x1b\x1b\tyc4ffuuxhhnnpps"
   var save = PlainSave.new([recall_level(), send_back_level()]), rng = random.new(each(0..24))
   var games = List.filled_by(3, _ => resume_match(save))
   for _ in 0..150 {

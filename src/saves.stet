@@ -1,6 +1,6 @@
 // What's saved for one seed, and how it's written. This knows nothing about files.
 import json { Json }
-import ./attempts { Attempt, fits }
+import ./attempts { Attempt, fits, latest_end }
 import ./levels { Level }
 import ./radio { Broadcast, End, condition_count, cost }
 
@@ -161,12 +161,19 @@ pub fn Save.lacks_progress(self, mine: Save) -> Bool {
 
   for at, saved in @levels {
     merged = saved.merge(mine.levels[at])
-    if merged.beats(saved) or saved.plan.first_items(merged.plan.size) != merged.plan {
-      return true
-    }
+    if merged.beats(saved) or not saved.has_sent(merged.plan) { return true }
   }
 
   false
+}
+
+// Whether these are its broadcasts, or would be after some undos.
+fn SavedLevel.has_sent(self, plan: [Broadcast]) -> Bool {
+  claim result == undoes_to(@plan, @ends, plan)
+
+  if plan.size > @plan.size { return false }
+  above = @ends.last_items(@plan.size - plan.size).count(end => end is :top)
+  @plan[above..above + plan.size] == plan
 }
 
 // It has a best that's as good as each of mine, and all of my broadcasts in each level where nobody
@@ -175,12 +182,19 @@ pub spec fn has_progress_of(save: Save, mine: Save) -> Bool {
   save.levels.size == mine.levels.size and every at, saved in save.levels {
     is_as_good(saved.best_plan, mine.levels[at].best_plan)
       and (saved.plan_changed >= mine.levels[at].plan_changed
-        or begins_with(saved.plan, mine.levels[at].plan))
+        or undoes_to(saved.plan, saved.ends, mine.levels[at].plan))
   }
 }
 
-spec fn begins_with(plan: [Broadcast], start: [Broadcast]) -> Bool {
-  start.size <= plan.size and plan[..start.size] == start
+spec fn undoes_to(plan: [Broadcast], ends: [End], earlier: [Broadcast]) -> Bool {
+  // So no broadcast of the earlier plan is missing.
+  claim if result {
+    every broadcast in earlier { plan.has(broadcast) }
+  }
+
+  if plan.size <= earlier.size { return plan == earlier }
+  rest = if latest_end(ends) is :top { plan[1..] } else { plan[..plan.size - 1] }
+  undoes_to(rest, ends[..max(ends.size - 1, 0)], earlier)
 }
 
 // Whether it has exactly this game.

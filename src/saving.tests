@@ -164,6 +164,28 @@ test "while saving fails, q asks only if a broadcast or a best would be lost" wi
   })
 }
 
+test "while saving fails, q asks about an f, but not about undoing one" with scenarios {
+  (keys, asks) = each(
+    ("u", false),
+    ("uu", false),
+    ("uuu", false),
+    ("uf", false),  // puts it back as it's saved
+    ("yfu", false),
+    ("yf", true),
+    ("u\r", true),  // moves it to the bottom
+    ("uuf", true),
+  )
+
+  on_machine(() => {
+    var window = Window.open("--seed 1")
+    _ = window.press("r\rg\rbf")
+    set_disk_fault(:full)
+    expect window.press(keys).contains("NOT SAVED")
+    if asks { expect window.press("q").contains("Quit?") }
+    expect window.exit_code_after("q") == 0 and window.has_said_why()
+  })
+}
+
 test "q tries to save again, whether it has asked yet or not" with scenarios {
   on_machine(() => {
     var window = Window.open("--seed 1")
