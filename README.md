@@ -22,7 +22,7 @@ aisle [^_^]   [^_^]   [x_x]   [x_x]   [^_^]   [^_^]  │                        
 aisle [^_^]   [^_^]   [^_^]   [^_^]   [x_x]   [^_^]  │                         │
   4    ═══     O-O     / \     O-O     ═══     O-O   │                         │
 ──────green───yellow──yellow───red─────red────yellow─╰─────────────────────────╯
- Work backward: which broadcast could safely go out last?
+ Work backward: which broadcast could safely go out last? f puts one first.
 ────────────────────────────────────────────────────────────────────────────────
   red  yellow  green  blue                aisle 1  aisle 2  aisle 3 -aisle 4
   crate ▓▓▓  drum (≡)  empty             +wheels O-O  treads ═══  legs / \
@@ -73,18 +73,21 @@ seed has a file, such as `seed-1.json`, and `recent.json` says which is the late
 | `c` `d` `e` | Crate, drum, empty-handed |
 | `w` `t` `l` | Wheels, treads, legs |
 | the same key again | Twice rules the trait out ("not red"), and three times drops it |
-| Enter | Broadcasts the filter, or goes on after a win |
+| Enter | Broadcasts the filter at the end of the list, or goes on after a win |
+| `f` | Broadcasts the filter first: it becomes number 1, and the others move down |
 | Tab | Switches between RECALL and SEND BACK, from level 8 |
 | Backspace | Drops the last condition |
 | Esc | Drops them all, and keeps RECALL or SEND BACK. With none to drop, switches back to RECALL |
-| `u`, `x` | Undo a broadcast, restart the level |
+| `u`, `x` | Undo the broadcast that you sent last, by either key; restart the level |
 | ↑ ↓ | Scroll a long list of broadcasts |
 | `n`, `p` | Next level, previous level |
 | `h`, `s`, `?`, `q` | Hint, scores, help, quit |
 
 The robots that match your filter stay lit. A gathered robot gets ✓ if it's faulty and ✗ if it's
-healthy. Broadcasts go out in order, and a robot obeys the last one that it matched. Par is the
-number of conditions in the solution that the level was generated from.
+healthy. The robots stand as if the whole list had gone out from the top, so each obeys the lowest
+broadcast that matches it. That lets you work backward: find the broadcast that can safely go last,
+and put each earlier one above it with `f`. Par is the number of conditions in the solution that the
+level was generated from.
 
 ## What's proved
 

@@ -89,7 +89,7 @@ pub const recipes: List<Recipe> = [
   },
   Recipe {
     title: "Total recall",
-    tip: "Work backward: which broadcast could safely go out last?",
+    tip: "Work backward: which broadcast could safely go out last? f puts one first.",
     per_aisle: 6,
     shapes: [
       recall(wanted: 1),

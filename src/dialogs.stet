@@ -17,7 +17,7 @@ const keys: List<(Text, Text)> = [
   ("c d e", "crate, drum, empty-handed"),
   ("w t l", "wheels, treads, legs"),
   ("(again)", "twice rules a trait out, and three times drops it"),
-  ("Enter", "broadcast the filter"),
+  ("Enter  f", "broadcast the filter last in the list, or put it first"),
   ("Tab", "switch between RECALL and SEND BACK, in later levels"),
   ("Backspace", "drop the last condition"),
   ("Esc", "drop them all, or if none, switch back to RECALL"),

@@ -258,6 +258,13 @@ test "? explains the game, and no key reaches the game until it's closed" {
   expect screen_after(each("?y\x1b", "?y\r")) == screen_after("")
 }
 
+test "the help and the last level's tip give f" {
+  expect screen_after("?")
+    .contains("Enter  f   broadcast the filter last in the list, or put it first")
+  var state = game_at_last_level(1)
+  expect play(edit state, "").contains("go out last? f puts one first.")
+}
+
 test "s shows the seed, and each level's par, best score and hints" {
   screen = screen_after("hh2\r1rrw\rs")
   expect screen.contains("Scores for seed 42") and screen.contains("1 of 2 levels won.")
