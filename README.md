@@ -47,8 +47,9 @@ The same seed gives the same levels, and the scores show which seed you have.
 ## Saving
 
 The game saves itself when you open a seed, and at each change. For each seed it keeps the level
-that you're on, and each level's broadcasts, best and count of hints. An unsent filter isn't kept.
-`--seed N` resumes that seed or starts it. Without it, you resume the one last opened or changed.
+that you're on, and each level's broadcasts, best and count of hints. Undo still works when you
+come back, but an unsent filter isn't kept. `--seed N` resumes that seed or starts it.
+Without it, you resume the one last opened or changed.
 
 Saves are in `$XDG_STATE_HOME/recall`, or if that variable isn't set, `~/.local/state/recall`. Each
 seed has a file, such as `seed-1.json`, and `recent.json` says which is the latest.
@@ -93,8 +94,9 @@ level was generated from.
 
 The proofs are about calls that return. None of them rules out a panic, or a loop that never ends.
 
-- A broadcast moves every robot that it describes, and no others. No robot is gathered unless a
-  recall described it.
+- A robot obeys the lowest broadcast in the list that describes it, and isn't gathered unless a
+  recall described it. A broadcast at the end moves every robot that it describes, and no others.
+  One that's put first moves only those of them that no broadcast below it describes.
 - A level counts as won exactly when the gathered robots are the faulty ones, whichever broadcasts
   did it.
 - Every level has a solution that wins it with par conditions, using only the kinds of broadcast
@@ -109,8 +111,10 @@ The proofs are about calls that return. None of them rules out a panic, or a loo
 - Until you quit, no key loses a level's best score, makes it worse or changes the puzzle. This
   proof covers all of the code that handles the keys, and trusts the terminal library's own claims.
 - No action changes a level other than the one on the screen, and only sending, undoing and
-  restarting change its broadcasts. Sending adds the one that you built, undo takes back the last
-  and no other, and a restart leaves none. Which key does which action is only tested.
+  restarting change its broadcasts. Sending adds the one that you built, at the top or the bottom,
+  and leaves the others as they were and in their order. Undo takes back the one that was sent last
+  and no other, and a restart leaves none. Which key does which action, and when f does nothing, are
+  only tested.
 - Dropping conditions, one or all, never switches between RECALL and SEND BACK. Esc's action drops
   them all, and switches to RECALL if there were none.
 - Apart from Ctrl-C and signals, the game ends only when the question about quitting is open or
@@ -121,7 +125,7 @@ The proofs are about calls that return. None of them rules out a panic, or a loo
   screen, and that it takes a second q to answer it, are only tested.
 - Whatever is in a save, every best in the game wins its level, with the kinds of broadcast that it
   allows. That's checked each time a save is read. A save that fits its levels reads back as it was
-  written, and a resumed game has exactly its broadcasts, bests and hints.
+  written, and a resumed game has exactly its broadcasts, their order of undoing, bests and hints.
 - Merging a game into a save keeps each level's lower best, its higher count of hints, and the
   broadcasts with the later date. Broadcasts that haven't changed get no new date. Merging refuses a
   damaged save, and two sound ones make a sound one. That this is what reaches the right file, and
@@ -139,7 +143,8 @@ The proofs are about calls that return. None of them rules out a panic, or a loo
 - The keys and the screen. src/playing.tests types the same keys into the game and a plain model of
   it. After each key it reads back every robot, with its paint, tint and dimming, and the header,
   the radio, the filter, the legend and the verdict. It reads the scores whenever they open. It also
-  resizes the terminal, opens the dialogs and asks to quit, in any order.
+  resizes the terminal, opens the dialogs and asks to quit, in any order. It builds lists with both
+  Enter and f, and checks which end of a long one shows.
 - That keys reach the game. src/main.tests types them fast and slowly, and in each of the ways that
   terminals send Enter, Backspace and the arrows.
 - The words. Each condition's wording is compared with what it matches, for every possible robot.
@@ -148,4 +153,5 @@ The proofs are about calls that return. None of them rules out a panic, or a loo
   plays the whole game in a simulated window, and test/run.stet plays the built program.
 - Coming back. src/saving.tests kills the game, cuts the power and fails the disk as one or two
   windows save, and src/playing.tests plays three windows against the plain model. The latest seed,
-  `--new`, `--list` and that `--no-save` touches no file are only tested too.
+  `--new`, `--list`, that `--no-save` touches no file and that saves from before f still open are
+  only tested too.

@@ -24,7 +24,9 @@ pub type App {
   claim every method { keeps_scores(old @attempts, @attempts) }
   claim every method { changes_only(old @level_index, old @attempts, @attempts) }
   claim every method except [send_draft, undo, restart] {
-    every at, attempt in old @attempts { @attempts[at].plan == attempt.plan }
+    every at, attempt in old @attempts {
+      @attempts[at].plan == attempt.plan and @attempts[at].ends == attempt.ends
+    }
   }
   claim every method { (@autosave is none) == (old @autosave is none) }
   // Nothing else switches a broadcast that has conditions between recalling and sending back.

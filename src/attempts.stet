@@ -2,6 +2,7 @@
 import ./levels { Level, gathers_exactly, is_allowed, wins }
 import ./radio {
   Broadcast, End, condition_count, cost, describes, ends_gathered, gathers, only_recalls,
+  top_yields,
 }
 import ./robots { Robot }
 
@@ -143,6 +144,7 @@ pub fn Attempt.send(edit self, broadcast: Broadcast, end: End = :bottom) {
   claim @best_plan == old @best_plan or @best_plan == @plan
 
   if broadcast.order is :send_back and not @level.allows_send_back { fail SendBackLocked {} }
+  proof top_yields(broadcast, @plan)
   if end is :top { @plan.insert(0, broadcast) } else { @plan.push(broadcast) }
   if end is :top or not @ends.is_empty() { @ends.push(end) }
   if @is_won() and not (@best() is some(best) and best <= @score()) { @best_plan = @plan }
@@ -155,6 +157,15 @@ pub fn Attempt.undo(edit self) -> Broadcast? {
   claim @level == old @level and @best_plan == old @best_plan
 
   if @ends.pop() is some(:top) { @plan.remove(0) } else { @plan.pop() }
+}
+
+// For the proof alone: undo exactly reverses a send to either end, so a run of undos retraces them.
+pub fn undo_reverses_send(before: Attempt, broadcast: Broadcast, end: End) -> Bool {
+  claim if succeeds { result }
+
+  var after = copy before
+  after.send(broadcast, end)
+  after.undo() == broadcast and after.plan == before.plan and after.ends == before.ends
 }
 
 pub fn Attempt.restart(edit self) {

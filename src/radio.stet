@@ -38,9 +38,31 @@ pub spec fn ends_gathered(plan: [Broadcast], robot: Robot) -> Bool {
   ends_gathered(plan[..plan.size - 1], robot)
 }
 
+// A broadcast above all the others decides only for a robot that none of them describes.
+pub proof fn top_yields(top: Broadcast, plan: [Broadcast]) {
+  claim every robot: Robot {
+    ends_gathered([top] + plan, robot)
+      == if any below in plan { describes(below.filter, robot) } {
+        ends_gathered(plan, robot)
+      } else {
+        describes(top.filter, robot) and top.order is :recall
+      }
+  }
+
+  if plan.size > 0 {
+    top_yields(top, plan[..plan.size - 1])
+    prove ([top] + plan)[..plan.size] == [top] + plan[..plan.size - 1]
+  }
+}
+
 // Whether the robot is gathered once these broadcasts have gone out, in order.
 pub fn gathers(plan: [Broadcast], robot: Robot) -> Bool {
   claim result == ends_gathered(plan, robot)
+
+  // A robot obeys the lowest broadcast that describes it.
+  claim if plan.last_where(sent => describes(sent.filter, robot)) is some(lowest) {
+    result == (lowest.order is :recall)
+  }
 
   // No robot leaves its work unless a recall described it.
   claim if result {

@@ -173,6 +173,7 @@ fn SavedLevel.has_sent(self, plan: [Broadcast]) -> Bool {
 
   if plan.size > @plan.size { return false }
   above = @ends.last_items(@plan.size - plan.size).count(end => end is :top)
+  proof undos_leave(@plan, @ends, plan)
   @plan[above..above + plan.size] == plan
 }
 
@@ -195,6 +196,20 @@ spec fn undoes_to(plan: [Broadcast], ends: [End], earlier: [Broadcast]) -> Bool 
   if plan.size <= earlier.size { return plan == earlier }
   rest = if latest_end(ends) is :top { plan[1..] } else { plan[..plan.size - 1] }
   undoes_to(rest, ends[..max(ends.size - 1, 0)], earlier)
+}
+
+// Undos take one broadcast off the top for each that was sent there, and the rest off the bottom.
+proof fn undos_leave(plan: [Broadcast], ends: [End], earlier: [Broadcast]) {
+  require earlier.size <= plan.size
+
+  spec undone = ends[max(ends.size - (plan.size - earlier.size), 0)..]
+  spec above = undone.count(end => end is :top)
+  claim undoes_to(plan, ends, earlier) == (plan[above..above + earlier.size] == earlier)
+
+  if earlier.size < plan.size {
+    rest = if latest_end(ends) is :top { plan[1..] } else { plan[..plan.size - 1] }
+    undos_leave(rest, ends[..max(ends.size - 1, 0)], earlier)
+  }
 }
 
 // Whether it has exactly this game.
