@@ -49,10 +49,7 @@ pub proof fn top_yields(top: Broadcast, plan: [Broadcast]) {
       }
   }
 
-  if plan.size > 0 {
-    top_yields(top, plan[..plan.size - 1])
-    prove ([top] + plan)[..plan.size] == [top] + plan[..plan.size - 1]
-  }
+  if plan.size > 0 { top_yields(top, plan[..plan.size - 1]) }
 }
 
 // Whether the robot is gathered once these broadcasts have gone out, in order.
