@@ -94,45 +94,62 @@ level was generated from.
 
 The proofs are about calls that return. None of them rules out a panic, or a loop that never ends.
 
-- A robot obeys the lowest broadcast in the list that describes it, and isn't gathered unless a
-  recall described it. A broadcast at the end moves every robot that it describes, and no others.
-  One that's put first moves only those of them that no broadcast below it describes.
+**The puzzle**
+
+- A robot obeys the lowest broadcast in the list that matches it, and is never gathered unless a
+  recall matched it. A broadcast at the end moves every robot that it matches, and no others. One
+  that's put first moves only those of them that no broadcast below it matches.
 - A level counts as won exactly when the gathered robots are the faulty ones, whichever broadcasts
   did it.
-- Every level has a solution that wins it with par conditions, using only the kinds of broadcast
-  that it allows. A broadcast is refused only if it sends robots back in a level that doesn't allow
-  that, and the one that you're building is never of that kind.
-- Nothing beats par, in any level of any seed, and a level that allows sending back can't be won on
-  par without it. The generator checks this for every level as it makes it, with a solver that's
-  proved to miss no plan. That it ever finds a level that passes is only tested.
-- The score is the number of conditions that were broadcast. A new game has no best scores.
-  Sending a winning broadcast records its score unless the best is as good. While you play, a best
-  changes only to the score of broadcasts that are out and have won.
-- Until you quit, no key loses a level's best score, makes it worse or changes the puzzle. This
-  proof covers all of the code that handles the keys, and trusts the terminal library's own claims.
-- No action changes a level other than the one on the screen, and only sending, undoing and
-  restarting change its broadcasts. Sending adds the one that you built, at the top or the bottom,
-  and leaves the others as they were and in their order. Undo takes back the one that was sent last
-  and no other, and a restart leaves none. Which key does which action, and when f does nothing, are
-  only tested.
-- Dropping conditions, one or all, never switches between RECALL and SEND BACK. Esc's action drops
-  them all, and switches to RECALL if there were none.
-- Apart from Ctrl-C and signals, the game ends only when the question about quitting is open or
-  there's nothing to lose. Under `--no-save`, that's when no level has a broadcast or a score.
-  Otherwise it's when the game's record of the file has each best or one as good, and each level's
-  broadcasts or later ones. Asking, backing out and the keys of a terminal that's too small change
-  no broadcast, filter or score. That the record matches the file, that an open question is on the
-  screen, and that it takes a second q to answer it, are only tested.
+- Every level can be won on par, with the kinds of broadcast that it allows.
+- Nothing beats par, in any level of any seed. A level that allows SEND BACK can't be won on par
+  without it. The generator checks both for each level that it makes, with a solver that's proved
+  to miss no way of winning. That it ever finds a level that passes is only tested.
+- Your score is the number of conditions in the list. A new game has no bests. When you send a
+  winning broadcast, your score becomes your best, unless your best is already as good. While you
+  play, a best only ever changes to the score of a list that has won.
+
+**Playing**
+
+These rules are about what each action does. Which key does which action, when f does nothing, and
+that a dialog keeps your keys from the game behind it, are only tested.
+
+- Sending puts the broadcast that you built at the top or the bottom, and leaves the others as they
+  were and in their order. It's never refused, since you can only build a SEND BACK in a level that
+  allows one. That the filter has the conditions that you typed is only tested.
+- Undo takes back the broadcast that was sent last, and no other. A restart takes back them all. No
+  other action changes a list, and no action changes a level that you aren't on.
+- Dropping conditions, one or all, never switches between RECALL and SEND BACK. Esc drops them all,
+  or switches to RECALL if there are none.
+- Until you quit, nothing loses a best, makes it worse or changes the puzzle. This one is proved for
+  every key, trusting the terminal library's own claims.
+
+**Quitting**
+
+- Apart from Ctrl-C and signals, the game quits only if it has asked you, or has no broadcast or
+  best to lose. That the question is on the screen, and takes a second q, is only tested.
+- Under `--no-save`, any broadcast or best is something to lose. Otherwise it's one that's missing
+  from the save, unless the save has a best that's as good, or a newer list for that level. An
+  unsaved undo, restart or hint doesn't count, so you can lose those without being asked.
+- Asking, backing out and typing on a terminal that's too small change no broadcast, filter or
+  score.
+
+**Saving**
+
+These rules are about what a save holds. That the right file is read, that the merged save is what's
+written to it, and that q knows what the file has, are only tested.
+
 - Whatever is in a save, every best in the game wins its level, with the kinds of broadcast that it
-  allows. That's checked each time a save is read. A save that fits its levels reads back as it was
-  written, and a resumed game has exactly its broadcasts, their order of undoing, bests and hints.
-- Merging a game into a save keeps each level's lower best, its higher count of hints, and the
-  broadcasts with the later date. Broadcasts that haven't changed get no new date. Merging refuses a
-  damaged save, and two sound ones make a sound one. That this is what reaches the right file, and
-  that the dates put changes in order, are only tested.
-- The game tries to save a change of broadcasts, bests or hints as it handles the key, and counts
-  that as working only if the write succeeded. Files are only written by the library's
-  all-or-nothing update, and none is removed. That the header then warns is only tested.
+  allows. That's checked each time a save is read.
+- An undamaged save reads back as it was written. A game that resumes from it has exactly its
+  broadcasts, bests and hints, and undoes in the same order.
+- Saving merges your game into the save. Each level keeps the lower best, the higher count of hints,
+  and the list with the later date. A list that you haven't changed gets no new date. That a later
+  change gets a later date is only tested.
+- Merging refuses a damaged save, and never makes one.
+- The game tries to save each change of broadcasts, bests or hints as it handles your key, and
+  counts it as saved only if the write succeeded. That the header warns otherwise is only tested.
+- A file is only ever written by the library's all-or-nothing update, and none is removed.
 
 ## What's only tested
 
