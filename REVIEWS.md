@@ -40,3 +40,47 @@ each can lose a player's work. All use `--seed 1`.
 6. **A sound save is refused if its file is a link out of the folder.** The start exits with 1,
    calls it "damaged or can't be read", and prints advice about package.stet that a player can't
    follow. The file is left alone, and a link to the whole folder works.
+
+## 2027-01-09, at 0ac4d65: one bug, which takes two rare events
+
+This looked where the review above didn't. All but the sweep of seeds was on the built program.
+
+- **Wins.** All twelve levels of 40 random seeds were won from the screen, robot by robot and then
+  often on par from the hints, with f, Enter and kills. Bests, the scores and `--list` were right.
+- **Seeds.** 80,000 of those that `--new` deals had the right pars and sizes, no two robots alike
+  and at least three faulty. The slowest took 0.13 s.
+- **The terminal.** Function and keypad keys, pastes, terminal replies, invalid UTF-8, keys typed
+  just after q, 16 colors and none, sizes from 0 by 0 to 500 by 200, pipes and odd options. Sends
+  and undos were mixed with the arrows, the page keys, the wheel and clicks on the radio.
+- **Saves.** Real permission errors on each file and folder, before and during play. The folder
+  removed, moved or swapped for a copy during play, and a save dated ahead of the clock. A list of
+  200,000 broadcasts took under 0.1 s for a send, and `--list` took 6 s for 365 saves.
+
+### Bug
+
+1. **Broadcasts are lost without a warning, if the clock was set back and the game started with its
+   folder out of reach.** Use `--seed 1`, and only one window at a time.
+   - **Input.** Type r, Enter, q. Set the clock back an hour. (I moved level 1's `plan_changed` in
+     seed-1.json an hour ahead instead.) Move the save folder away, and put a file in its place.
+     Start again: the game is blank, with "NOT SAVED". Type g, Enter, b, Enter. Put the folder
+     back, and type h. The warning goes, and the radio has green and blue. Type q, and start again.
+   - **Right answer.** "1 RECALL green" and "2 RECALL blue". By rule 11 I come back to what I last
+     saw, since the header had no warning and no other window was open. If they can't be saved, the
+     warning should stay and q should ask, by rule 8.
+   - **What it did.** q quit at once, with status 0 and nothing on standard error. The next start
+     had only "1 RECALL red". The same happens without the h. With either event alone, green and
+     blue are kept.
+
+### For the owner to decide
+
+None of these is counted as a bug. The six above are still open.
+
+1. **It can say that a saved game wasn't saved.** Play seed 1, make recent.json read-only, and start
+   `--seed 2`. Type r, Enter, q. The header says "NOT SAVED", and standard error says "the game
+   wasn't saved". But seed 2 has its broadcast, and only which seed is the latest went unrecorded.
+2. **One hint hides a level's tip for good.** In level 8, type h. The hint replaces "New: Tab
+   switches to SEND BACK", and the tip doesn't return after x, after the last hint or in a new
+   start. The same goes for level 12's tip about f.
+3. **One x throws a list away, and nothing gets it back.** Win level 1 with d, Enter, and type x, u.
+   The list stays empty, and is saved so. x is next to c, d and s, and doesn't ask. The best is
+   kept, but no key shows the broadcasts that won it.
