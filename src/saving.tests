@@ -5,7 +5,7 @@ import server/scenarios {
 }
 import ./window { Window, on_machine }
 
-const first_save = "state/recall/seed-1.json"
+pub const first_save = "state/recall/seed-1.json"
 
 fn files() -> Map<Text, List<u8>> { main_host().edit_disk(disk => copy disk.files) }
 
@@ -82,7 +82,7 @@ test "a save that's removed while I play comes back whole at the next change" wi
 }
 
 // Types the keys into a new window, and then q, which has to quit at once.
-fn play_and_quit(arguments: Str, keys: Str = "") -> Text {
+pub fn play_and_quit(arguments: Str, keys: Str = "") -> Text {
   var window = Window.open(arguments)
   screen = window.press(keys)
   expect window.exit_code_after("q") == 0
@@ -137,8 +137,6 @@ test "--no-save shows no saved best, asks before quitting and changes nothing" w
     expect window.exit_code_after("q") == 0 and files() == before
   })
 }
-
-fn Window.has_said_why(self) -> Bool { @game.terminal_output().contains("wasn't saved: ") }
 
 test "while saving fails, q asks only if a broadcast or a best would be lost" with scenarios {
   (keys, asks) = each(

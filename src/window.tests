@@ -60,6 +60,8 @@ pub fn Window.exit_code_after(self, keys: Str) -> Int? {
   @game.wait_for_exit(1s)
 }
 
+pub fn Window.has_said_why(self) -> Bool { @game.terminal_output().contains("wasn't saved: ") }
+
 test "q on a small terminal asks before it loses a score, and a second q quits" with scenarios {
   play_in_window("--seed 1 --no-save", (edit window) => {
     _ = window.press("d\r")
@@ -141,7 +143,7 @@ test "after a win, Esc twice drops a SEND BACK, and Enter goes on" with scenario
 }
 
 // The broadcasts that the radio shows, with each one's wrapped lines joined up.
-fn radio_lines(screen: Str) -> List<Text> {
+pub fn radio_lines(screen: Str) -> List<Text> {
   var lines = List<Text>()
   for row in screen.lines()[5..16] {
     words = row.replace("┃", "").cut_text("│").1?.replace("│", "").trim() else panic("no radio")
