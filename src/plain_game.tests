@@ -56,6 +56,7 @@ pub data PlainGame {
   has_quit: Bool = false,
   last_saved: List<Floor>? = none,  // none under --no-save
   is_not_saved: Bool = false,
+  started_blind: Bool = false,  // It began out of reach of its save, and hasn't saved since.
 }
 
 pub fn PlainGame.new(levels: [Level], at: Size) -> PlainGame {
@@ -67,13 +68,18 @@ pub fn PlainGame.floor(self) -> read Floor { @floors[@at] }
 // Whether Enter would go on to the next level, and not send anything.
 pub fn PlainGame.is_finished(self) -> Bool { @floor().is_won() and @draft == Message {} }
 
+// Whether saving would put this window's broadcasts in place of those that are saved.
+fn PlainGame.replaces(self, mine: Floor, saved: Floor) -> Bool {
+  if @started_blind { mine.changed_on > 0 } else { mine.changed_on > saved.changed_on }
+}
+
 pub fn PlainGame.has_something_to_lose(self) -> Bool {
   saved =
     @last_saved else return @floors.any(floor => floor.sent.size > 0 or floor.best is not none)
 
   for at, floor in @floors {
     if floor.best is some(best) and best < (saved[at].best else best + 1) { return true }
-    if floor.changed_on <= saved[at].changed_on { continue }
+    if not @replaces(floor, saved[at]) { continue }
     is_undone = saved[at].snapshots.any(snapshot => snapshot.sent == floor.sent)
     if floor.sent != saved[at].sent and not is_undone { return true }
   }
@@ -156,15 +162,21 @@ fn PlainGame.press_trait(edit self, key: Char) {
   }
 }
 
+pub type Trouble = out_of_reach | full_disk
+
 // One seed's save, which all of its windows share.
-pub data PlainSave { floors: List<Floor>, at: Size = 0, is_broken: Bool = false, turn: Int = 0 }
+pub data PlainSave { floors: List<Floor>, at: Size = 0, trouble: Trouble? = none, turn: Int = 0 }
 
 pub fn PlainSave.new(levels: [Level]) -> PlainSave {
   PlainSave { floors: levels.map(level => Floor.new(level)) }
 }
 
-pub fn PlainSave.open(self) -> PlainGame {
-  PlainGame { floors: @floors, at: @at, last_saved: @floors }
+pub fn PlainSave.open(edit self) -> PlainGame {
+  started_blind = @trouble is some(:out_of_reach)
+  found = if started_blind { PlainSave.new(@floors.map(floor => floor.level)) } else { copy self }
+  var game = PlainGame { floors: found.floors, at: found.at, last_saved: found.floors, started_blind }
+  game.save_to(edit self)
+  game
 }
 
 pub fn PlainGame.press_and_save(edit self, key: Char, edit save: PlainSave) {
@@ -172,24 +184,30 @@ pub fn PlainGame.press_and_save(edit self, key: Char, edit save: PlainSave) {
 
   before = copy self
   @press(key)
-  save.turn += 1
+  save.turn += 1000  // This leaves room to count a change as just after another.
   if @floors[before.at].sent != before.floor().sent { @floors[before.at].changed_on = save.turn }
   if @floors != before.floors or @at != before.at { @save_to(edit save) }
 }
 
 fn PlainGame.save_to(edit self, edit save: PlainSave) {
-  @is_not_saved = save.is_broken
-  if save.is_broken { return }
+  @is_not_saved = true
+  if save.trouble is some(:out_of_reach) { return }
+  @last_saved = save.floors
 
-  for at, mine in @floors {
-    theirs = save.floors[at]
-    save.floors[at] = Floor {
-      ..if mine.changed_on > theirs.changed_on { mine } else { theirs },
+  var merged = PlainSave { ..save, at: @at }
+  for at, theirs in save.floors {
+    is_mine = @replaces(@floors[at], theirs)
+    edit mine = @floors[at]
+    if is_mine { mine.changed_on = max(mine.changed_on, theirs.changed_on + 1) }
+    merged.floors[at] = Floor {
+      ..if is_mine { mine } else { theirs },
       best: [mine.best, theirs.best].filter_map(best => best).min(),
       hints: max(mine.hints, theirs.hints),
     }
   }
 
-  save.at = @at
-  @last_saved = save.floors
+  // A save that's the same as before needs no room.
+  if save.trouble is some(:full_disk) and merged != save { return }
+  save = merged
+  (@last_saved, @is_not_saved, @started_blind) = (save.floors, false, false)
 }

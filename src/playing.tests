@@ -8,7 +8,7 @@ import ./eyes { Cell, Sighting, cells_of, shade, sightings, text_of }
 import ./generator { generate_levels }
 import ./levels { Level }
 import ./phrasebook { fits, keys_to_send, phrases }
-import ./plain_game { Floor, Message, PlainGame, PlainSave }
+import ./plain_game { Floor, Message, PlainGame, PlainSave, Trouble }
 import ./samples { recall_level, send_back_level }
 import ./save_folder
 import ./saves { Save }
@@ -286,7 +286,9 @@ test "the screen is true after every key of a long game" {
   }
 }
 
-fn sample_match() -> Match { Match.of(42, [recall_level(), send_back_level()], 0) }
+fn sample_levels() -> List<Level> { [recall_level(), send_back_level()] }
+
+fn sample_match() -> Match { Match.of(42, sample_levels(), 0) }
 
 // Presses a key. Whatever the model says, that mustn't lose anything without a warning.
 fn Match.press_unless_over(edit self, key: Char) {
@@ -344,13 +346,16 @@ test "any key does the right thing to a recall or a send-back, however it was be
   )
 }
 
+with Env = FakeEnv { vars: Map.of_pairs([("XDG_STATE_HOME", "state")]) },
+  Fs, Disk, FileInfo, FileControl = FakeDisk.new()
+
 // Opens a window on the sample levels, as they're saved.
-fn resume_match(plain_save: PlainSave) -> Match {
-  levels = [recall_level(), send_back_level()]
+fn resume_match(edit plain_save: PlainSave) -> Match {
+  levels = sample_levels()
   save = match save_folder.find(42, levels) {
     :save(found) => found
-    :no_save => Save.blank(42, levels.size)
-    :damaged(_) | :no_folder => panic("the save can't be opened")
+    :no_save | :no_folder => Save.blank(42, levels.size)
+    :damaged(_) => panic("the save can't be opened")
   }
 
   var game = Match {
@@ -364,24 +369,37 @@ fn resume_match(plain_save: PlainSave) -> Match {
   game
 }
 
-test "three windows play, quit and come back, as saving fails and recovers"
-    with Env = FakeEnv { vars: Map.of_pairs([("XDG_STATE_HOME", "state")]) },
-      Fs, Disk, FileInfo, FileControl = FakeDisk.new() {
-  set_time_limit(120s)
+fn set_trouble(edit save: PlainSave, trouble: Trouble?) {
+  save.trouble = trouble
+  Env.vars["XDG_STATE_HOME"] = if trouble is some(:out_of_reach) { "/dev/null" } else { "state" }
+  Fs.free_bytes = if trouble is some(:full_disk) { 0 } else { 1_000_000_000 }
+}
+
+// To a window that opens afterward, this is the same as setting the clock back.
+fn date_save_an_hour_later() {
+  edit contents = Fs.files["state/recall/seed-42.json"]
+  var save = Save.decode(contents, 42, sample_levels()) else panic("the save is damaged")
+  for edit saved in save.levels { saved.plan_changed += 1h }
+  contents = save.encode().into_bytes()
+}
+
+// Plays in several windows, which quit or are killed, and open again whatever the trouble.
+fn play_and_come_back(seed: Int, window_count: Size, before_opening: fn()) {
   keys = "qqq\r\r\r\x1b\x1b\tyc4ffuuxhhnnpps"
-  var save = PlainSave.new([recall_level(), send_back_level()]), rng = random.new(each(0..24))
-  var games = List.filled_by(3, _ => resume_match(save))
+  troubles: List<Trouble?> = [none, none, Trouble.out_of_reach, Trouble.full_disk]
+  var save = PlainSave.new(sample_levels()), rng = random.new(seed)
+  var games = List.filled_by(window_count, _ => resume_match(edit save))
   for _ in 0..150 {
     edit game = games[rng.below(games.size)]
     action = rng.below(12)
-    if action == 0 {
-      save.is_broken = not save.is_broken
-      Env.vars["XDG_STATE_HOME"] = if save.is_broken { "/dev/null" } else { "state" }
-    } else if action == 1 or game.model.has_quit {
-      if not save.is_broken { game = resume_match(save) }
+    if action < 2 {
+      set_trouble(edit save, troubles[rng.below(troubles.size)])
+    } else if action == 2 or game.model.has_quit {
+      before_opening()
+      game = resume_match(edit save)
     } else {
       waste = "rb" + "123".first_bytes(rng.below(4)) + "\r"
-      typed: Text = if action == 2 {
+      typed: Text = if action == 3 {
         "x" + waste + game.solution_keys()
       } else {
         "{Char(keys[rng.below(keys.size)])}"
@@ -395,4 +413,14 @@ test "three windows play, quit and come back, as saving fails and recovers"
       }
     }
   }
+}
+
+test "three windows play, quit and come back, as saving fails and recovers" {
+  set_time_limit(120s)
+  play_and_come_back(each(0..32), window_count: 3, before_opening: () => {})
+}
+
+test "one window does the same, though the clock is set back before each start" {
+  set_time_limit(120s)
+  play_and_come_back(each(0..16), window_count: 1, before_opening: date_save_an_hour_later)
 }
