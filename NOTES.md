@@ -59,8 +59,11 @@
   that. If its folder only can't be reached, what was saved there still counts as saved.
 - Standard error says why the game isn't saved after Ctrl-C or a signal, as it does after q.
 - A save also counts as failed if it has waited five seconds for another window's.
-- Between two windows, a change of broadcasts counts from when I made it, even if it's saved late.
-  The level that I'm on, and the latest seed, come from whichever window saved last.
+- Between two windows, a change of broadcasts counts from when I made it, even if it's saved late,
+  unless its window started without reaching its save. The level that I'm on, and the latest seed,
+  come from whichever window saved last.
+- A window that found no save, and couldn't write one, also started without reaching its save. A
+  list that it changed and then emptied counts as changed.
 - Once the latest seed is forgotten, the one that was played before it is the latest. If the list of
   recent seeds can't be read, the latest is the one whose save was written last.
 - A damaged save can be the latest. A start with no options then exits with 1, and `--list` calls no

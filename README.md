@@ -61,6 +61,9 @@ seed has a file, such as `seed-1.json`, and `recent.json` says which is the late
   warning shows, standard error says why.
 - **With two windows on one seed,** each level keeps the lower best, the higher count of hints, and
   the broadcasts that were changed last. A window doesn't show the other's play until it's reopened.
+- **If a window starts without reaching its save,** it shows a blank game. When it first manages to
+  save, each list that it changed replaces the saved one, whatever the clock says. Other lists stay,
+  and bests and hints merge as always.
 - **A damaged save,** which can't be read or doesn't fit its levels, is never overwritten or
   removed. Opening it exits with status 1 and names the file, and so does `--list`. Other seeds
   still open, and so does `--new`.
@@ -146,6 +149,10 @@ written to it, and that q knows what the file has, are only tested.
 - Saving merges your game into the save. Each level keeps the lower best, the higher count of hints,
   and the list with the later date. A list that you haven't changed gets no new date. That a later
   change gets a later date is only tested.
+- For a window that started without its save, merging puts each list that has a date in place of the
+  saved one, and keeps the other saved lists. That holds for any saved date but the very last, in
+  the year 20237. That just the lists that you changed have dates, and that only the window's first
+  save merges this way, are only tested.
 - Merging refuses a damaged save, and never makes one.
 - The game tries to save each change of broadcasts, bests or hints as it handles your key, and
   counts it as saved only if the write succeeded. That the header warns otherwise is only tested.
@@ -169,6 +176,7 @@ written to it, and that q knows what the file has, are only tested.
 - The options, the help, and that the question about quitting fits in 40 by 6. src/window.tests
   plays the whole game in a simulated window, and test/run.stet plays the built program.
 - Coming back. src/saving.tests kills the game, cuts the power and fails the disk as one or two
-  windows save, and src/playing.tests plays three windows against the plain model. The latest seed,
+  windows save, and src/playing.tests plays three windows against the plain model. There and in
+  src/mishaps.tests, the folder goes out of reach and the clock is set back. The latest seed,
   `--new`, `--list`, that `--no-save` touches no file and that saves from before f still open are
   only tested too.

@@ -77,8 +77,8 @@ pub fn App.new(seed: Int, levels: [Level], level_index: Size = 0) -> App {
   App { seed, attempts: levels.map(level => Attempt.new(level)), level_index }
 }
 
-// Picks a game up from its save, and keeps it saved from then on.
-pub fn App.resume(save: Save, levels: [Level], level_index: Size) -> App {
+// Picks a game up from its save, or a blank if none was found, and keeps it saved from then on.
+pub fn App.resume(save: Save, levels: [Level], level_index: Size, was_found: Bool) -> App {
   proved require is_sound(save, levels)
   require level_index < levels.size
   claim result.seed == save.seed and result.level_index == level_index
@@ -86,7 +86,7 @@ pub fn App.resume(save: Save, levels: [Level], level_index: Size) -> App {
   claim every at, attempt in result.attempts { attempt.level == levels[at] }
 
   attempts = save.resume(levels) else panic("the save fits its levels")
-  App { seed: save.seed, attempts, level_index, autosave: Autosave.new(save) }
+  App { seed: save.seed, attempts, level_index, autosave: Autosave.new(save, was_found) }
 }
 
 pub fn App.save(edit self) {

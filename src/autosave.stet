@@ -5,12 +5,16 @@ import ./save_folder
 import ./saves { Save, has_progress_of, holds }
 
 pub type Autosave {
-  mine: Save,  // this window's game, as of the last try
+  mine: Save,     // this window's game, as of the last try
   on_disk: Save,  // what the file held when it was last seen, or a blank if it's gone or damaged
+  // Until the window has read or written its save, its dates can't be compared with those in it.
+  has_reached_save: Bool,
   pub readonly failure: Text? = none,  // why the last try didn't work
 }
 
-pub fn Autosave.new(opened: Save) -> Autosave { Autosave { mine: opened, on_disk: opened } }
+pub fn Autosave.new(opened: Save, was_found: Bool) -> Autosave {
+  Autosave { mine: opened, on_disk: opened, has_reached_save: was_found }
+}
 
 pub fn Autosave.save_if_changed(edit self, attempts: [Attempt], level_index: Size) {
   claim has_tried(self, attempts)
@@ -25,15 +29,20 @@ pub fn Autosave.save(edit self, attempts: [Attempt], level_index: Size) {
 
   // The warning goes only when this game has been written.
   claim if @failure is none {
-    any save_folder.save(written, _) returned _ { written == @mine }
+    any save_folder.save(written, _, _) returned _ { written == @mine }
   }
 
   levels = attempts.map(attempt => attempt.level)
   @look_at_disk(levels)
   @mine.record(attempts, level_index, Clock.now(), @on_disk)
+
+  // So that q knows what's missing from a save that can be read, but not written.
+  if not @has_reached_save { @mine = @mine.dated_after(@on_disk) }
+
   @failure = none
   {
-    @on_disk = save_folder.save(@mine, levels)
+    @on_disk = save_folder.save(@mine, levels, overrules: not @has_reached_save)
+    @has_reached_save = true
     save_folder.make_latest(@mine.seed)
   } catch e {
     @failure = "{e}"

@@ -80,13 +80,13 @@ fn open_game(options: Options) -> App {
   level_index = options.level.map(number => number - 1)
   if options.no_save { return App.new(seed, levels, level_index else 0) }
 
-  save = match save_folder.find(seed, levels) {
-    :save(found) => found
-    :no_save | :no_folder => Save.blank(seed, levels.size)
+  (save, was_found) = match save_folder.find(seed, levels) {
+    :save(found) => (found, true)
+    :no_save | :no_folder => (Save.blank(seed, levels.size), false)
     :damaged(damaged) => fail damaged
   }
 
-  App.resume(save, levels, level_index else save.level_index)
+  App.resume(save, levels, level_index else save.level_index, was_found)
 }
 
 fn main() -> u8 {

@@ -174,7 +174,13 @@ pub fn PlainSave.new(levels: [Level]) -> PlainSave {
 pub fn PlainSave.open(edit self) -> PlainGame {
   started_blind = @trouble is some(:out_of_reach)
   found = if started_blind { PlainSave.new(@floors.map(floor => floor.level)) } else { copy self }
-  var game = PlainGame { floors: found.floors, at: found.at, last_saved: found.floors, started_blind }
+  var game = PlainGame {
+    floors: found.floors,
+    at: found.at,
+    last_saved: found.floors,
+    started_blind,
+  }
+
   game.save_to(edit self)
   game
 }
@@ -198,7 +204,10 @@ fn PlainGame.save_to(edit self, edit save: PlainSave) {
   for at, theirs in save.floors {
     is_mine = @replaces(@floors[at], theirs)
     edit mine = @floors[at]
-    if is_mine { mine.changed_on = max(mine.changed_on, theirs.changed_on + 1) }
+    if is_mine {
+      mine.changed_on = max(mine.changed_on, theirs.changed_on + 1)
+    }
+
     merged.floors[at] = Floor {
       ..if is_mine { mine } else { theirs },
       best: [mine.best, theirs.best].filter_map(best => best).min(),

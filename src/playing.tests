@@ -352,14 +352,14 @@ with Env = FakeEnv { vars: Map.of_pairs([("XDG_STATE_HOME", "state")]) },
 // Opens a window on the sample levels, as they're saved.
 fn resume_match(edit plain_save: PlainSave) -> Match {
   levels = sample_levels()
-  save = match save_folder.find(42, levels) {
-    :save(found) => found
-    :no_save | :no_folder => Save.blank(42, levels.size)
+  (save, was_found) = match save_folder.find(42, levels) {
+    :save(found) => (found, true)
+    :no_save | :no_folder => (Save.blank(42, levels.size), false)
     :damaged(_) => panic("the save can't be opened")
   }
 
   var game = Match {
-    state: App.resume(save, levels, save.level_index),
+    state: App.resume(save, levels, save.level_index, was_found),
     session: ui.Session.new((80, 24)),
     model: plain_save.open(),
   }

@@ -46,7 +46,7 @@ pub fn find(seed: Int, levels: [Level]) -> Found {
 }
 
 // Merges a window's game into its seed's save, while other windows wait. Returns what's then saved.
-pub fn save(mine: Save, levels: [Level]) -> Save {
+pub fn save(mine: Save, levels: [Level], overrules: Bool) -> Save {
   claim if succeeds { io.update returned _ }
 
   file = file_for(mine.seed)
@@ -54,7 +54,7 @@ pub fn save(mine: Save, levels: [Level]) -> Save {
 
   var merged = copy mine
   io.update(file, wait: longest_wait, contents => {
-    merged = mine.merge_into(contents, levels) else fail Damaged { file: file.display() }
+    merged = mine.merge_into(contents, levels, overrules) else fail Damaged { file: file.display() }
     merged.encode().into_bytes()
   })
 

@@ -14,7 +14,7 @@ fn won() -> Save {
 
 fn find_sample() -> Found { find(1, [recall_level()]) }
 
-fn save_sample(mine: Save) -> Save { save(mine, [recall_level()]) }
+fn save_sample(mine: Save) -> Save { save(mine, [recall_level()], overrules: false) }
 
 test "a save is found again, and a later one keeps its best" {
   expect find_sample() is :no_save

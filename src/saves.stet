@@ -75,12 +75,14 @@ pub fn Save.resume(self, levels: [Level]) -> List<Attempt>? {
 }
 
 // What to write in place of a file's contents, which are none if there's no file yet. Returns none
-// if they're damaged.
-pub fn Save.merge_into(self, contents: [u8]?, levels: [Level]) -> Save? {
+// if they're damaged. With `overrules`, each list that has been changed replaces the saved one.
+pub fn Save.merge_into(self, contents: [u8]?, levels: [Level], overrules: Bool) -> Save? {
   require @levels.size == levels.size
   claim if contents is some(saved) {
     match Save.decode(saved, @seed, levels) {
-      some(was) => result is some(merged) and loses_nothing(was, merged)
+      some(was) => result is some(merged)
+        and loses_nothing(was, merged)
+        and if overrules { has_changes_of(self, was, merged) }
       none => result is none
     }
   } else {
@@ -93,7 +95,38 @@ pub fn Save.merge_into(self, contents: [u8]?, levels: [Level]) -> Save? {
   claim if is_sound(self, levels) and result is some(merged) { is_sound(merged, levels) }
 
   saved = contents else return Save.blank(@seed, levels.size).merge(self)
-  (try Save.decode(saved, @seed, levels)).merge(self)
+  was = try Save.decode(saved, @seed, levels)
+  was.merge(if overrules { @dated_after(was) } else { self })
+}
+
+// Only a list that has been changed has a date.
+fn SavedLevel.is_dated(self) -> Bool { @plan_changed > Moment.epoch() }
+
+// Each list is mine if I've changed it, and otherwise any that was saved stays.
+spec fn has_changes_of(mine: Save, before: Save, after: Save) -> Bool {
+  every at, my in mine.levels {
+    kept = if my.is_dated() { my } else { before.levels[at] }
+    is_end_of_time = before.levels[at].plan_changed + 1us == before.levels[at].plan_changed
+    if kept.is_dated() and not is_end_of_time {
+      after.levels[at].plan == kept.plan and after.levels[at].ends == kept.ends
+    }
+  }
+}
+
+// The same game, with each list that has been changed dated after the saved one.
+pub fn Save.dated_after(self, saved: Save) -> Save {
+  require saved.levels.size == @levels.size
+
+  levels = List.filled_by(@levels.size, at => {
+    var level = copy @levels[at]
+    if level.is_dated() {
+      level.plan_changed = max(level.plan_changed, saved.levels[at].plan_changed + 1us)
+    }
+
+    level
+  })
+
+  Save { ..self, levels }
 }
 
 // No best is worse or missing, no hint is uncounted, and no level's broadcasts are older.

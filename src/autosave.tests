@@ -1,0 +1,20 @@
+import system { FakeDisk, FakeEnv }
+import ./samples { recall, recall_level }
+
+with Env = FakeEnv { vars: Map.of_pairs([("XDG_STATE_HOME", "state")]) },
+  Fs, Disk, FileInfo, FileControl = FakeDisk.new()
+
+test "a first save replaces a later list, even if the file only comes within reach halfway" {
+  levels = [recall_level()]
+  var earlier = Save.blank(1, 1)
+  earlier.levels[0].plan = levels[0].solution
+  earlier.levels[0].plan_changed = Clock.now() + 1h
+  _ = save_folder.save(earlier, levels, overrules: false)
+
+  var autosave = Autosave.new(Save.blank(1, 1), was_found: false), attempt = Attempt.new(levels[0])
+  attempt.send(recall([]))
+  Fs.read.answer_next(:failed(:other))
+  autosave.save([attempt], 0)
+  expect autosave.failure is none
+  expect save_folder.find(1, levels) is :save(save) and save.levels[0].plan == attempt.plan
+}
