@@ -1,8 +1,8 @@
 // Keeps one window's game saved, and knows when it isn't.
 import ./attempts { Attempt }
 import ./levels { Level }
-import ./save_folder
-import ./saves { Save, has_progress_of, holds }
+import ./save_folder { Found }
+import ./saves { Save, has_progress_of, holds, loses_nothing }
 
 pub type Autosave {
   mine: Save,     // this window's game, as of the last try
@@ -54,6 +54,11 @@ pub fn Autosave.save(edit self, attempts: [Attempt], level_index: Size) {
 pub fn Autosave.save_before_quitting(edit self, attempts: [Attempt], level_index: Size) {
   claim has_tried(self, attempts)
 
+  // It skips saving only if there's no warning, and what it has just found has everything.
+  claim if Autosave.save never called {
+    @failure is none and last save_folder.find returned found and has_everything(found, @mine)
+  }
+
   @look_at_disk(attempts.map(attempt => attempt.level))
   is_saved = @failure is none
     and @mine.is_of(attempts, level_index)
@@ -71,6 +76,14 @@ pub spec fn has_tried(autosave: Autosave, attempts: [Attempt]) -> Bool {
 // The file had these levels' broadcasts and bests when it was last seen.
 pub spec fn has_saved(autosave: Autosave, attempts: [Attempt]) -> Bool {
   has_tried(autosave, attempts) and has_progress_of(autosave.on_disk, autosave.mine)
+}
+
+spec fn has_everything(found: Found, mine: Save) -> Bool {
+  match found {
+    :save(save) => loses_nothing(mine, save)
+    :no_save | :damaged(_) => loses_nothing(mine, Save.blank(mine.seed, mine.levels.size))
+    :no_folder => false
+  }
 }
 
 fn Autosave.look_at_disk(edit self, levels: [Level]) {

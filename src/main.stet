@@ -45,6 +45,9 @@ const time_to_stop = 5s
 
 // Takes over the terminal, runs the view until it ends, and then puts the terminal back.
 fn run_on_screen(edit app: App) -> ui.Ending {
+  // Ctrl-C and signals don't go through q's key, but they leave no less saved.
+  claim after ui.run returned :interrupted { App.save_before_quitting called }
+
   // The game has no use for Alt, so Esc and a quick second key are two keys.
   ui_options = ui.Options { uses_alt: false }
   (ending, received) = terminal.full_screen(time_to_stop, screen => with ScreenIo = screen.io() {

@@ -6,15 +6,19 @@ import server/scenarios {
 import ./saving { first_save, play_and_quit }
 import ./window { Window, on_machine, radio_lines }
 
+fn move_folder(from: Path, to: Path) {
+  main_host().run_function(() => io.rename(from, to) catch e { panic("{e}") })
+}
+
 // Moves the folder of saves away, and puts an ordinary file in its place.
 fn put_folder_out_of_reach() {
-  main_host().run_function(() => io.rename("state/recall", "state/away") catch e { panic("{e}") })
+  move_folder("state/recall", "state/away")
   write_file("state/recall", "")
 }
 
 fn put_folder_back() {
   remove_file("state/recall")
-  main_host().run_function(() => io.rename("state/away", "state/recall") catch e { panic("{e}") })
+  move_folder("state/away", "state/recall")
 }
 
 // Saves two levels' lists, and sets the clock back. Then sends green and blue in a window that
@@ -110,5 +114,58 @@ test "q asks if the folder has gone out of reach, and tries again" with scenario
     }
 
     expect window.exit_code_after("q") == 0 and window.has_said_why() == not is_put_back
+  })
+}
+
+type Mishap =
+  | nothing
+  | save_removed
+  | save_removed_on_a_full_disk
+  | save_removed_on_a_slow_disk
+  | save_damaged
+  | save_replaced_by_an_older_one
+  | folder_removed
+  | folder_replaced_by_a_file
+
+fn suffer(mishap: Mishap, older_save: Str) {
+  match mishap {
+    :nothing => {}
+    :save_removed | :save_removed_on_a_full_disk | :save_removed_on_a_slow_disk =>
+      remove_file(first_save)
+    :save_damaged => write_file(first_save, "junk")
+    :save_replaced_by_an_older_one => write_file(first_save, older_save)
+    :folder_removed => move_folder("state/recall", "state/away")
+    :folder_replaced_by_a_file => put_folder_out_of_reach()
+  }
+
+  if mishap is :save_removed_on_a_full_disk { set_disk_fault(:full) }
+  if mishap is :save_removed_on_a_slow_disk { set_disk_fault(:slow(3s)) }
+}
+
+test "however I leave, and whatever befell the save, I come back or am told why not"
+    with scenarios {
+  set_time_limit(120s)
+  on_machine(() => {
+    var window = Window.open("--seed 1")
+    older_save = read_file(first_save) else panic("there's no save")
+
+    // Just a broadcast, just a best, or just a hint.
+    (keys, is_worth_asking) = each(("r\r", true), ("d\rx", true), ("h", false))
+    last_seen = window.press(keys)
+    mishap = each(Mishap.all)
+    suffer(mishap, older_save)
+
+    is_lost = mishap is :save_removed_on_a_full_disk | :save_damaged | :folder_replaced_by_a_file
+    if each(false, true) {
+      window.leave(each(Exit.ctrl_c, Exit.sigterm, Exit.sighup))
+    } else {
+      if is_lost and is_worth_asking { expect window.press("q").contains("Quit?") }
+      window.game.type_text("q")
+      expect window.game.wait_for_exit(20s) == 0
+    }
+
+    expect window.has_said_why() == is_lost
+    set_disk_fault(:ok)
+    if not is_lost { expect play_and_quit("--seed 1") == last_seen }
   })
 }

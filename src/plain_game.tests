@@ -54,7 +54,7 @@ pub data PlainGame {
   is_too_small: Bool = false,
   is_asking: Bool = false,  // whether to quit
   has_quit: Bool = false,
-  last_saved: List<Floor>? = none,  // none under --no-save
+  last_saved: List<Floor>? = none,  // none under --no-save, or if the save is out of reach
   is_not_saved: Bool = false,
   started_blind: Bool = false,  // It began out of reach of its save, and hasn't saved since.
 }
@@ -186,7 +186,7 @@ pub fn PlainSave.open(edit self) -> PlainGame {
 }
 
 pub fn PlainGame.press_and_save(edit self, key: Char, edit save: PlainSave) {
-  if key == 'q' and @is_not_saved { @save_to(edit save) }
+  if key == 'q' and (@is_not_saved or save.trouble is some(:out_of_reach)) { @save_to(edit save) }
 
   before = copy self
   @press(key)
@@ -196,7 +196,7 @@ pub fn PlainGame.press_and_save(edit self, key: Char, edit save: PlainSave) {
 }
 
 fn PlainGame.save_to(edit self, edit save: PlainSave) {
-  @is_not_saved = true
+  (@last_saved, @is_not_saved) = (none, true)
   if save.trouble is some(:out_of_reach) { return }
   @last_saved = save.floors
 
