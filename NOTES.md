@@ -21,8 +21,9 @@
 9. Resizing the terminal, and asking to quit and then backing out, change no broadcast, filter or
    score.
 10. An Esc that drops conditions never changes whether I'm recalling or sending back.
-11. Unless I chose `--no-save` or the header said "NOT SAVED", I come back to the broadcasts, bests
-    and hints that I last saw, however the game ended, apart from what another window changed.
+11. Unless I chose `--no-save`, if I leave by q, Ctrl-C or a stopping signal and get no warning, I
+    come back to the broadcasts, bests and hints that I last saw, apart from what another window
+    changed. So I do after a kill, unless the header said "NOT SAVED" or the save had gone.
 12. A saved best never gets worse or goes missing, whatever another window does, and even if the
     game is killed in the middle of saving.
 13. Every best that I'm shown really wins its level, whatever is in the save.
@@ -55,9 +56,10 @@
   is too small, they're still open after you back out.
 - Every key counts, however soon it follows another. Terminals send Alt and a key as Esc and that
   key, so the game takes it as those two.
-- If a save is removed or damaged while I play, all that was in it counts as unsaved, and q notices
-  that. If its folder only can't be reached, what was saved there still counts as saved.
-- Standard error says why the game isn't saved after Ctrl-C or a signal, as it does after q.
+- If a save is removed or damaged while I play, all that was in it counts as unsaved. Leaving
+  doesn't put one back if I never sent a broadcast or took a hint. If the folder is out of reach,
+  leaving says so even then.
+- After Ctrl-C or a signal, the last save may take up to 15 seconds.
 - A save also counts as failed if it has waited five seconds for another window's.
 - Between two windows, a change of broadcasts counts from when I made it, even if it's saved late,
   unless its window started without reaching its save. The level that I'm on, and the latest seed,

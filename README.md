@@ -59,6 +59,11 @@ seed has a file, such as `seed-1.json`, and `recent.json` says which is the late
 - **If saving fails,** the header says "NOT SAVED", and you can play on. Each change tries again,
   and so does q, which asks first if a broadcast or a best would be lost. If you quit while the
   warning shows, standard error says why.
+- **If a save goes missing while you play,** the next change puts it back. So do q, Ctrl-C and a
+  stopping signal, such as SIGTERM or SIGHUP, or else standard error says why not. Only q ever asks.
+  A kill, such as SIGKILL, can't put a removed save back.
+- **If the folder goes out of reach,** it may be gone for good, so nothing in it counts as saved. q
+  then asks if you have any broadcast or best.
 - **With two windows on one seed,** each level keeps the lower best, the higher count of hints, and
   the broadcasts that were changed last. A window doesn't show the other's play until it's reopened.
 - **If a window starts without reaching its save,** it shows a blank game. When it first manages to
@@ -131,9 +136,13 @@ that a dialog keeps your keys from the game behind it, are only tested.
 
 - Apart from Ctrl-C and signals, the game quits only if it has asked you, or has no broadcast or
   best to lose. That the question is on the screen, and takes a second q, is only tested.
-- Under `--no-save`, any broadcast or best is something to lose. Otherwise it's one that's missing
-  from the save, unless the save has a best that's as good, or a newer list for that level. An
-  unsaved undo, restart or hint doesn't count, so you can lose those without being asked.
+- Under `--no-save`, or if the folder is out of reach, any broadcast or best is something to lose.
+  Otherwise it's one that's missing from the save, unless the save has a best that's as good, or a
+  newer list for that level. An unsaved undo, restart or hint doesn't count, so you can lose those
+  without being asked.
+- Ctrl-C and stopping signals go through the same last save as q. That writes nothing only if it has
+  just looked, and no best, hint or later list is missing. That the write gets through after a
+  signal, or else standard error says why, is only tested.
 - Asking, backing out and typing on a terminal that's too small change no broadcast, filter or
   score.
 
@@ -177,6 +186,6 @@ written to it, and that q knows what the file has, are only tested.
   plays the whole game in a simulated window, and test/run.stet plays the built program.
 - Coming back. src/saving.tests kills the game, cuts the power and fails the disk as one or two
   windows save, and src/playing.tests plays three windows against the plain model. There and in
-  src/mishaps.tests, the folder goes out of reach and the clock is set back. The latest seed,
-  `--new`, `--list`, that `--no-save` touches no file and that saves from before f still open are
-  only tested too.
+  src/mishaps.tests, the folder goes out of reach and the clock is set back. That file also leaves
+  by q, Ctrl-C and signals after the save is removed or damaged. The latest seed, `--new`, `--list`,
+  that `--no-save` touches no file and that saves from before f still open are only tested too.

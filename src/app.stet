@@ -54,7 +54,10 @@ pub spec fn loses_no_score(before: [Attempt], after: [Attempt]) -> Bool {
 }
 
 pub spec fn has_nothing_to_lose(app: App) -> Bool {
-  if app.autosave is some(autosave) { return has_saved(autosave, app.attempts) }
+  if app.autosave is some(autosave) and not autosave.is_out_of_reach {
+    return has_saved(autosave, app.attempts)
+  }
+
   every attempt in app.attempts { attempt.plan.is_empty() and attempt.best_plan is none }
 }
 
@@ -182,7 +185,10 @@ pub fn App.is_finished(self) -> Bool { @attempt().is_won() and @draft == Broadca
 
 // Whether quitting would lose a broadcast or a score.
 pub fn App.has_unsaved_progress(self) -> Bool {
-  if @autosave is some(autosave) { return autosave.has_unsaved_progress() }
+  if @autosave is some(autosave) and not autosave.is_out_of_reach {
+    return autosave.has_unsaved_progress()
+  }
+
   @attempts.any(attempt => attempt.best() is not none or not attempt.plan.is_empty())
 }
 

@@ -9,6 +9,8 @@ pub type Autosave {
   on_disk: Save,  // what the file held when it was last seen, or a blank if it's gone or damaged
   // Until the window has read or written its save, its dates can't be compared with those in it.
   has_reached_save: Bool,
+  // The folder may be gone for good, so on_disk then only serves to date changes.
+  pub readonly is_out_of_reach: Bool = false,
   pub readonly failure: Text? = none,  // why the last try didn't work
 }
 
@@ -42,14 +44,14 @@ pub fn Autosave.save(edit self, attempts: [Attempt], level_index: Size) {
   @failure = none
   {
     @on_disk = save_folder.save(@mine, levels, overrules: not @has_reached_save)
-    @has_reached_save = true
+    (@has_reached_save, @is_out_of_reach) = (true, false)
     save_folder.make_latest(@mine.seed)
   } catch e {
     @failure = "{e}"
   }
 }
 
-// The file may have been removed or damaged since the last change, so this looks first. If it still
+// The file may have gone or been damaged since the last change, so this looks first. If it still
 // has everything, it's left alone, along with the level that another window may have moved to.
 pub fn Autosave.save_before_quitting(edit self, attempts: [Attempt], level_index: Size) {
   claim has_tried(self, attempts)
@@ -61,6 +63,7 @@ pub fn Autosave.save_before_quitting(edit self, attempts: [Attempt], level_index
 
   @look_at_disk(attempts.map(attempt => attempt.level))
   is_saved = @failure is none
+    and not @is_out_of_reach
     and @mine.is_of(attempts, level_index)
     and @on_disk.merge(@mine).levels == @on_disk.levels
   if not is_saved { @save(attempts, level_index) }
@@ -87,9 +90,11 @@ spec fn has_everything(found: Found, mine: Save) -> Bool {
 }
 
 fn Autosave.look_at_disk(edit self, levels: [Level]) {
-  match save_folder.find(@mine.seed, levels) {
+  found = save_folder.find(@mine.seed, levels)
+  @is_out_of_reach = found is :no_folder
+  match found {
     :save(save) => @on_disk = save
     :no_save | :damaged(_) => @on_disk = Save.blank(@mine.seed, levels.size)
-    :no_folder => {}  // It may only be out of reach for now.
+    :no_folder => {}
   }
 }

@@ -6,6 +6,7 @@ import cli
 import io
 import screen_io { ScreenIo }
 import system
+import tasks
 import terminal
 import extra/term_ui as ui
 import ./app { App }
@@ -40,8 +41,11 @@ data Options {
 
 Options is cli.Cli { level as "--level N", seed as "--seed N" }
 
+// Enough for a last save to wait its turn at both files, and then to write them.
+const time_to_save = 15s
+
 // How long the program has to finish after a signal such as SIGTERM.
-const time_to_stop = 5s
+const time_to_stop = time_to_save + 5s
 
 // Takes over the terminal, runs the view until it ends, and then puts the terminal back.
 fn run_on_screen(edit app: App) -> ui.Ending {
@@ -52,9 +56,16 @@ fn run_on_screen(edit app: App) -> ui.Ending {
   ui_options = ui.Options { uses_alt: false }
   (ending, received) = terminal.full_screen(time_to_stop, screen => with ScreenIo = screen.io() {
     app.save()  // Opening a seed saves it, but not if there's no terminal to play it on.
-    ui.run(edit app, ui_options, (edit draft, edit provider) => with ui.View = edit provider {
+    how = ui.run(edit app, ui_options, (edit draft, edit provider) => with ui.View = edit provider {
       view.show(edit draft)
     })
+
+    // A signal cancels this task. Saving here, while signals are caught, survives a second one.
+    if how is :interrupted {
+      tasks.uncanceled(time_to_save, () => app.save_before_quitting())
+    }
+
+    how
   })
 
   // If a signal stopped the program, it exits by that signal once main has returned.
