@@ -147,7 +147,7 @@ pub fn radio_lines(screen: Str) -> List<Text> {
   var lines = List<Text>()
   for row in screen.lines()[5..16] {
     words = row.replace("┃", "").cut_text("│").1?.replace("│", "").trim() else panic("no radio")
-    if words.is_empty() { continue }
+    if words.is_empty() or words == "No broadcasts yet." { continue }
     if words[0].is_digit() { lines.push(words) } else { lines[lines.size - 1].add(" {words}") }
   }
 
@@ -233,5 +233,43 @@ test "f sends nothing from behind a dialog" with scenarios {
   play_in_window("--seed 1 --level 2", (edit window) => {
     screen = window.press("4w" + each("s", "?") + "f\x1b")
     expect_to_show(screen, ["No broadcasts yet.", "RECALL  in aisle 4, on wheels"])
+  })
+}
+
+test "u brings back the list that x cleared, and then retraces it" with scenarios {
+  play_in_window("--seed 1 --level 8", (edit window) => {
+    screen = window.press("r\r\tef\t33\rxxnpu")
+    expect radio_lines(screen)
+      == ["1 SEND BACK empty-handed", "2 RECALL red", "3 SEND BACK outside aisle 3"]
+    expect_to_show(screen, [
+      "2 of 4 faulty", "✗ 0 healthy taken", "conditions 3 ", "RECALL  everyone",
+    ])
+
+    shorter = window.press("uu")
+    expect radio_lines(shorter) == ["1 RECALL red"] and shorter.contains("SEND BACK  empty-handed")
+    expect_to_show(window.press("uu"), ["No broadcasts yet.", "RECALL  red"])
+  })
+}
+
+test "a list that u brought back is saved, and one that's still cleared isn't" with scenarios {
+  play_in_window("--seed 1", (edit window) => {
+    expect_to_show(window.press("d\rxg\ru"), ["No broadcasts yet.", "RECALL  green"])
+    won = window.press("u")
+    expect_to_show(won, ["on par!", "conditions 1   par 1   best 1"])
+    expect radio_lines(won) == ["1 RECALL carrying a drum"]
+    window.game.signal(:kill)
+
+    var second = Window.open("--seed 1")
+    expect second.screen() == won and second.exit_code_after("xq") == 0
+
+    var third = Window.open("--seed 1")
+    expect_to_show(third.press("u"), ["No broadcasts yet.", "best 1"])
+  })
+}
+
+test "u brings back only the last list that x cleared, and only once" with scenarios {
+  play_in_window("--seed 1", (edit window) => {
+    expect radio_lines(window.press("r\rxg\rxu")) == ["1 RECALL green"]
+    expect window.press("uu").contains("No broadcasts yet.")
   })
 }
