@@ -170,6 +170,21 @@ pub fn App.restart(edit self) {
   @draft = Broadcast {}
 }
 
+// For the proof alone: an undo straight after a restart gives back the list, with its order of undo.
+pub fn undo_reverses_restart(before: App) -> Bool {
+  require not before.attempt().plan.is_empty()
+  claim result
+
+  var after = copy before
+  after.restart()
+  after.undo()
+  (was, now) = (before.attempt(), after.attempt())
+  now.plan == was.plan
+    and now.ends == was.ends
+    and now.best_plan == was.best_plan
+    and now.hints_taken == was.hints_taken
+}
+
 pub fn App.take_hint(edit self) { @attempts[@level_index].take_hint() }
 
 // The latest hint. After the last one, they start over.

@@ -48,6 +48,7 @@ pub type Page = warehouse | help | scores
 pub data PlainGame {
   floors: List<Floor>,
   at: Size,
+  cleared: Map<Int, Floor> = Map(),  // how each level stood before x last cleared a list there
   draft: Message = Message {},
   page: Page = :warehouse,
   shows_top: Bool = false,  // of a list that's too long for the radio
@@ -121,6 +122,13 @@ fn PlainGame.press_in_warehouse(edit self, key: Char) {
     '\x7f' => _ = @draft.conditions.pop()
     '\x1b' if @draft.conditions.size > 0 => @draft.conditions = []
     '\x1b' => @draft.is_recall = true
+    'u' if @floor().sent.is_empty() => if @cleared.swap_remove(@at) is some(before) {
+      @floors[@at].sent = before.sent
+      @floors[@at].gathered = before.gathered
+      @floors[@at].snapshots = before.snapshots
+      @draft = Message {}
+      @shows_top = before.snapshots[before.snapshots.size - 1].is_first
+    }
     'u' => if @floors[@at].snapshots.pop() is some(last) {
       @draft = last.message
       @floors[@at].sent = last.sent
@@ -128,6 +136,7 @@ fn PlainGame.press_in_warehouse(edit self, key: Char) {
       @shows_top = last.is_first
     }
     'x' => {
+      if not @floor().sent.is_empty() { @cleared[@at] = @floor() }
       @floors[@at] = Floor {
         ..Floor.new(@floor().level),
         best: @floor().best,

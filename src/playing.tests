@@ -247,7 +247,7 @@ test "the screen is true as a list outgrows the radio at both ends, and shrinks 
   var game = Match.new(1, 11), rng = random.new(each(0..6))
   for _ in 0..20 {
     for _ in 0..rng.below(3) { game.play("{phrases[rng.below(phrases.size)].key}") }
-    game.play(["f", "f", "\tf", "\r", "\t\r", "fu\r", "\ruf", "fpn"][rng.below(8)])
+    game.play(["f", "f", "\tf", "\r", "\t\r", "fu\r", "\ruf", "fpn", "fxu", "\rxu"][rng.below(10)])
   }
 
   game.play("u".repeat(20))
@@ -344,6 +344,25 @@ test "any key does the right thing to a recall or a send-back, however it was be
   game.play(
     each("\x1b", "\x7f", "\t", "\r", "f", "r", "u", "x", "h", "n", "p", "s", "?\x1b", "q\x1b")
   )
+}
+
+test "whichever key I slip onto, one more gets my list back, to be undone in the same order" {
+  set_time_limit(120s)
+  var game = sample_match()
+  game.play("n" + each("r\r", "y\r\t4\r", "r\r\tbfg\r", "r\rxgfbf"))
+  before = copy game.state.attempt()
+  slip = each("ycd4uxhf\r\t\x7f\x1b".char_list())
+  game.play("{slip}")
+
+  // Only u leaves a broadcast in the filter, and it goes back by the key that sent it.
+  if slip == 'u' {
+    game.play(if before.ends.last() is some(:top) { "f" } else { "\r" })
+  } else if game.state.attempt().plan != before.plan {
+    game.play("u")
+  }
+
+  expect game.state.attempt().plan == before.plan and game.state.attempt().ends == before.ends
+  game.play("u".repeat(before.plan.size + 2))
 }
 
 with Env = FakeEnv { vars: Map.of_pairs([("XDG_STATE_HOME", "state")]) },
