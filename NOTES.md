@@ -1,9 +1,7 @@
 # Notes
 
 ## Open questions
-- Which broadcast should u take back after f? The ticket for f doesn't say. Taking the bottom one
-  would leave the robots where they never stood, against rule 6. So u takes back the one that was
-  sent last, even if it's at the top.
+None.
 
 ## Rules that must always hold
 1. A robot obeys the lowest broadcast in the list that matches it, whichever keys built the list. A
@@ -15,9 +13,11 @@
 5. My score is the number of conditions that I broadcast. My best is one that I really won with,
    and it never gets worse.
 6. Undo puts every robot back where it was before the last broadcast that I sent, by Enter or by f.
+   With no broadcasts out, it brings back the last list that x cleared.
 7. The screen tells the truth about which robots are faulty, matched and gathered, in its words and
    its colors as well as its characters.
 8. One press of q never loses a broadcast or a score, unless the question was already on the screen.
+   A list that x cleared doesn't count.
 9. Resizing the terminal, and asking to quit and then backing out, change no broadcast, filter or
    score.
 10. An Esc that drops conditions never changes whether I'm recalling or sending back.
@@ -29,6 +29,8 @@
 13. Every best that I'm shown really wins its level, whatever is in the save.
 14. A damaged save is never overwritten or removed, even if it's damaged while I play.
 15. f never changes, drops or reorders the broadcasts that were already out.
+16. x and then u gives me back exactly the list that I had, with the same order of undo, if it had
+    any broadcast.
 
 ## Other rules
 - A level has 12 to 24 robots, no two alike, and at least three of them are faulty.
@@ -41,15 +43,15 @@
 - f works in every level, and with no broadcasts out it does what Enter does. It does nothing where
   Enter would carry on after a win, while a dialog is open, or while the terminal is too small.
 - A long list scrolls to the end that changed: the top for f or its undo, and the bottom for Enter
-  or its undo.
+  or its undo. One that u brings back shows the broadcast that was sent last.
 - Each level keeps its broadcasts while you visit another. A filter that wasn't sent is dropped.
-- Sending by Enter or f, x and a change of level start a fresh RECALL. An Esc that closes a dialog
-  does nothing else.
+- Sending by Enter or f, x, a u that brings a list back and a change of level start a fresh RECALL.
+  An Esc that closes a dialog does nothing else.
 - Hints cost nothing, but the scores say how many were asked for. After the last, they start over.
   There are none while the level is won.
 - q tries to save, and asks only if a broadcast or a best would still be lost. It doesn't ask for
-  hints, the level that I'm on, or an undo or a restart. A second q quits with status 0, and Esc or
-  Enter withdraws the question. It stays open through a resize. Ctrl-C never asks.
+  hints, the level that I'm on, or taking broadcasts back. A second q quits with status 0, and Esc
+  or Enter withdraws the question. It stays open through a resize. Ctrl-C never asks.
 - On a terminal that's too small, the question replaces the request to enlarge it. It fits in 40 by
   6, and a smaller terminal shows as much as fits. No key reaches the hidden game.
 - q closes the help or the scores if they're on the screen. If they're hidden because the terminal

@@ -87,7 +87,7 @@ seed has a file, such as `seed-1.json`, and `recent.json` says which is the late
 | Tab | Switches between RECALL and SEND BACK, from level 8 |
 | Backspace | Drops the last condition |
 | Esc | Drops them all, and keeps RECALL or SEND BACK. With none to drop, switches back to RECALL |
-| `u`, `x` | Undo the broadcast that you sent last, by either key; restart the level |
+| `u`, `x` | Undo the broadcast that you sent last, by either key; restart the level. With no broadcasts out, `u` brings back the list that `x` cleared |
 | ↑ ↓ | Scroll a long list of broadcasts |
 | `n`, `p` | Next level, previous level |
 | `h`, `s`, `?`, `q` | Hint, scores, help, quit |
@@ -97,6 +97,10 @@ healthy. The robots stand as if the whole list had gone out from the top, so eac
 broadcast that matches it. That lets you work backward: find the broadcast that can safely go last,
 and put each earlier one above it with `f`. Par is the number of conditions in the solution that the
 level was generated from.
+
+Each level remembers the last list that `x` cleared, until the game ends. With no broadcasts out,
+`u` brings it back, once, and further presses take its broadcasts back in the usual order. A cleared
+list isn't saved, and q doesn't ask about it.
 
 ## What's proved
 
@@ -125,8 +129,11 @@ that a dialog keeps your keys from the game behind it, are only tested.
 - Sending puts the broadcast that you built at the top or the bottom, and leaves the others as they
   were and in their order. It's never refused, since you can only build a SEND BACK in a level that
   allows one. That the filter has the conditions that you typed is only tested.
-- Undo takes back the broadcast that was sent last, and no other. A restart takes back them all. No
-  other action changes a list, and no action changes a level that you aren't on.
+- Undo takes back the broadcast that was sent last, and no other. A restart takes back them all, and
+  an undo straight after it gives back exactly that list, with the same order of undo, best and
+  hints. With no broadcasts out, undo brings back the last list that was cleared, and only once.
+- No other action changes a list, whether it's out or cleared, and no action changes a level that
+  you aren't on.
 - Dropping conditions, one or all, never switches between RECALL and SEND BACK. Esc drops them all,
   or switches to RECALL if there are none.
 - Until you quit, nothing loses a best, makes it worse or changes the puzzle. This one is proved for

@@ -28,6 +28,9 @@ pub type App {
       @attempts[at].plan == attempt.plan and @attempts[at].ends == attempt.ends
     }
   }
+  claim every method except [undo, restart] {
+    every at, attempt in old @attempts { @attempts[at].cleared == attempt.cleared }
+  }
   claim every method { (@autosave is none) == (old @autosave is none) }
   // Nothing else switches a broadcast that has conditions between recalling and sending back.
   claim every method except [switch_order, send_draft, undo, restart] {
@@ -151,16 +154,24 @@ pub fn App.send_draft(edit self, end: End) {
 }
 
 // The broadcast that's taken back becomes the draft, since it usually needs only a small change.
+// With none to take back, a list that was cleared comes back.
 pub fn App.undo(edit self) {
+  spec was = (old self).attempt()
   claim @level_index == old @level_index
-  claim if (old self).attempt().plan.is_empty() {
-    @attempt().plan.is_empty() and @draft == old @draft
+  claim if not was.plan.is_empty() {
+    joined(@attempt().plan, @draft, latest_end(was.ends)) == was.plan
+      and @attempt().cleared == was.cleared
+  } else if was.cleared is some(list) {
+    @attempt().plan == list.plan and @attempt().cleared is none and @draft == Broadcast {}
   } else {
-    joined(@attempt().plan, @draft, latest_end((old self).attempt().ends))
-      == (old self).attempt().plan
+    @attempt().plan.is_empty() and @draft == old @draft
   }
 
-  if @attempts[@level_index].undo() is some(last) { @draft = last }
+  if @attempts[@level_index].bring_back() {
+    @draft = Broadcast {}
+  } else if @attempts[@level_index].undo() is some(last) {
+    @draft = last
+  }
 }
 
 pub fn App.restart(edit self) {
@@ -170,7 +181,8 @@ pub fn App.restart(edit self) {
   @draft = Broadcast {}
 }
 
-// For the proof alone: an undo straight after a restart gives back the list, with its order of undo.
+// For the proof alone: an undo straight after a restart gives back the list, with its order of
+// undo.
 pub fn undo_reverses_restart(before: App) -> Bool {
   require not before.attempt().plan.is_empty()
   claim result

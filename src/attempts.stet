@@ -6,6 +6,9 @@ import ./radio {
 }
 import ./robots { Robot }
 
+// The last list that a restart cleared, with its order of undo.
+pub data Cleared { plan: List<Broadcast>, ends: List<End> }
+
 pub type Attempt {
   pub readonly level: Level,
   pub readonly plan: List<Broadcast> = [],
@@ -14,8 +17,12 @@ pub type Attempt {
   pub readonly ends: List<End> = [],
   pub readonly hints_taken: Size = 0,
   pub readonly best_plan: List<Broadcast>? = none,
+  pub readonly cleared: Cleared? = none,  // This isn't saved.
 }
   claim @ends.size <= @plan.size
+  claim if @cleared is some(list) {
+    list.ends.size <= list.plan.size and is_allowed(list.plan, @level.allows_send_back)
+  }
   // A best score always comes from broadcasts that won.
   claim if @best_plan is some(best) { gathers_exactly(best, @level.roster) }
   // Nobody is sent back before the levels that allow it.
@@ -170,9 +177,28 @@ pub fn undo_reverses_send(before: Attempt, broadcast: Broadcast, end: End) -> Bo
 
 pub fn Attempt.restart(edit self) {
   claim @plan.is_empty() and @level == old @level and @best_plan == old @best_plan
+  claim if (old @plan).is_empty() { self == old self }
 
+  if @plan.is_empty() { return }
+  @cleared = Cleared { plan: @plan, ends: @ends }
   @plan.clear()
   @ends.clear()
+}
+
+// With no broadcasts out, brings back the last list that was cleared, once. Returns whether it did.
+pub fn Attempt.bring_back(edit self) -> Bool {
+  claim if (old @plan).is_empty() and old @cleared is some(list) {
+    result and @plan == list.plan and @ends == list.ends and @cleared is none
+  } else {
+    not result and self == old self
+  }
+
+  claim @best_plan == old @best_plan and @hints_taken == old @hints_taken
+
+  if not @plan.is_empty() { return false }
+  list = @cleared.take() else return false
+  (@plan, @ends) = (list.plan, list.ends)
+  true
 }
 
 pub fn Attempt.take_hint(edit self) {

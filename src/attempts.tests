@@ -95,7 +95,7 @@ test "there's nothing to undo at the start" {
   expect attempt.undo() is none
 }
 
-test "there's nothing to undo after a restart" {
+test "there's no broadcast to take back after a restart" {
   var attempt = Attempt.new(recall_level())
   attempt.send(recall([]), each(End.all))
   attempt.restart()

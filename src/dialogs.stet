@@ -21,7 +21,7 @@ const keys: List<(Text, Text)> = [
   ("Tab", "switch between RECALL and SEND BACK, in later levels"),
   ("Backspace", "drop the last condition"),
   ("Esc", "drop them all, or if none, switch back to RECALL"),
-  ("u  x", "undo a broadcast, restart the level"),
+  ("u  x", "undo, restart the level: u brings back a list that x cleared"),
   ("↑ ↓", "scroll a long list of broadcasts"),
   ("n  p", "next level, previous level"),
   ("h  s  q", "hint, scores, quit"),

@@ -26,9 +26,12 @@ pub fn show(attempt: Attempt) {
   })
 }
 
-// Shows the end of the list where a broadcast has just been sent or taken back.
+// Shows the end of the list where a broadcast has just been sent or taken back. A list that comes
+// back whole shows the broadcast that was sent last.
 fn scroll_to_change(attempt: Attempt) {
-  is_at_top = ui.has_changed("sent to the top", "{attempt.ends.count(end => end is :top)}")
+  has_top_changed = ui.has_changed("sent to the top", "{attempt.ends.count(end => end is :top)}")
+  is_whole_list_new = ui.has_changed("is empty", "{attempt.plan.is_empty()}")
+  is_at_top = if is_whole_list_new { attempt.ends.last() is some(:top) } else { has_top_changed }
   if ui.has_changed("count", "{attempt.plan.size}") and not attempt.plan.is_empty() {
     ui.scroll_to("plan", if is_at_top { 0 } else { attempt.plan.size - 1 })
   }

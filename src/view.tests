@@ -265,6 +265,10 @@ test "the help and the last level's tip give f" {
   expect play(edit state, "").contains("go out last? f puts one first.")
 }
 
+test "the help says that u undoes an x" {
+  expect screen_after("?").contains("u brings back a list that x cleared")
+}
+
 test "s shows the seed, and each level's par, best score and hints" {
   screen = screen_after("hh2\r1rrw\rs")
   expect screen.contains("Scores for seed 42") and screen.contains("1 of 2 levels won.")

@@ -13,6 +13,8 @@ const script: List<(Text, Text)> = [
   ("\r".repeat(2000), "2000 RECALL everyone"),
   ("gf", "1 RECALL green"),
   ("u\r", "2001 RECALL green"),
+  ("x", "No broadcasts yet."),
+  ("u", "2001 RECALL green"),
   ("xc\rw44\r\tey\r", "9 of 10 faulty"),
   ("tr\r", "conditions 7   par 7   best 7"),
   ("\r", "2 of 12 levels won."),
