@@ -269,6 +269,13 @@ test "the help says that u undoes an x" {
   expect screen_after("?").contains("u brings back a list that x cleared")
 }
 
+test "level 11's tip and the help say which broadcast overrules" {
+  var state = App.new(1, generate_levels(1), 10)
+  expect play(edit state, "")
+    .contains("A broadcast overrules those above it, so you can recall a robot again.")
+  expect play(edit state, "?").contains("overrules those above it")
+}
+
 test "s shows the seed, and each level's par, best score and hints" {
   screen = screen_after("hh2\r1rrw\rs")
   expect screen.contains("Scores for seed 42") and screen.contains("1 of 2 levels won.")
