@@ -63,3 +63,14 @@ pub fn keys_to_send(broadcast: Str) -> Text {
 
   keys + "\r"
 }
+
+// Which of two broadcasts that match a robot it obeys.
+pub type Winner = lowest | latest
+
+// What a player would take from the screen, if it gives a rule.
+pub fn read_winner(screen: Str) -> Winner? {
+  words = screen.replace("│", " ").words().list().join(" ")
+  if words.contains("obeys the last broadcast") { return :latest }
+  if words.contains("A broadcast overrules those above it") { return :lowest }
+  none
+}

@@ -1,7 +1,7 @@
 // A Session runs the view with no terminal.
 import ./generator { generate_levels }
 import ./hints
-import ./phrasebook { conditions_in, keys_to_send, read_broadcast }
+import ./phrasebook { conditions_in, keys_to_send, read_broadcast, read_winner }
 import ./radio { Broadcast }
 import ./robots
 import ./samples { has, recall_level, send_back_level }
@@ -274,6 +274,21 @@ test "level 11's tip and the help say which broadcast overrules" {
   expect play(edit state, "")
     .contains("A broadcast overrules those above it, so you can recall a robot again.")
   expect play(edit state, "?").contains("overrules those above it")
+}
+
+test "the robots do what level 11's tip and the help would have a player expect" {
+  var state = App.new(1, generate_levels(1), 10)
+  winner = read_winner(play(edit state, each("", "?"))) else panic("the screen gives no rule")
+
+  // A recall and a send-back of the red robots go out in either order, each by either key.
+  is_recall_second = each(false, true)
+  (first, second) = if is_recall_second { ("\tr", "r") } else { ("r", "\tr") }
+  (first_key, second_key) = (each("\r", "f"), each("\r", "f"))
+  screen = play(edit state, "\x1b{first}{first_key}{second}{second_key}")
+
+  second_wins = winner is :latest or second_key == "\r"
+  is_nobody_gathered = screen.contains("✓ 0 of") and screen.contains("✗ 0 healthy")
+  expect is_nobody_gathered == (second_wins != is_recall_second)
 }
 
 test "s shows the seed, and each level's par, best score and hints" {
