@@ -188,6 +188,7 @@ written to it, and that q knows what the file has, are only tested.
 - That keys reach the game. src/main.tests types them fast and slowly, and in each of the ways that
   terminals send Enter, Backspace and the arrows.
 - The words. Each condition's wording is compared with what it matches, for every possible robot.
+  The rule in level 11's tip and the help is compared with what the robots do.
 - The hints. Typing what they say wins every level of ten seeds on par.
 - The options, the help, and that the question about quitting fits in 40 by 6. src/window.tests
   plays the whole game in a simulated window, and test/run.stet plays the built program.

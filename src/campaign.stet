@@ -78,7 +78,7 @@ pub const recipes: List<Recipe> = [
   },
   Recipe {
     title: "Second thoughts",
-    tip: "A robot obeys the last broadcast it matched, so you can recall it again.",
+    tip: "A broadcast overrules those above it, so you can recall a robot again.",
     per_aisle: 6,
     shapes: [
       recall(unwanted: 1),

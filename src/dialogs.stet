@@ -6,10 +6,10 @@ import ./attempts { Attempt }
 import ./campaign { recipes }
 
 // With one more line, the help would cover the header's "NOT SAVED".
-const rules = "Gather every faulty robot [x_x], and leave every healthy one [^_^] at work. "
-  + "A broadcast moves all the robots that meet its conditions. The fewer conditions you use in "
-  + "all, the better. Unless you chose --no-save, each change is saved, and your next start "
-  + "resumes the game."
+const rules = "Gather every faulty robot [x_x] and no healthy one [^_^], with as few conditions "
+  + "as you can. A broadcast overrules those above it, and moves all the robots that meet its "
+  + "conditions. Unless you chose --no-save, each change is saved, and your next start resumes "
+  + "the game."
 
 const keys: List<(Text, Text)> = [
   ("r y g b", "red, yellow, green, blue"),
