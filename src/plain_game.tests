@@ -52,6 +52,7 @@ pub data PlainGame {
   draft: Message = Message {},
   page: Page = :warehouse,
   shows_top: Bool = false,  // of a list that's too long for the radio
+  wants_tip: Bool = false,  // in place of the last hint
   is_too_small: Bool = false,
   is_asking: Bool = false,  // whether to quit
   has_quit: Bool = false,
@@ -145,10 +146,14 @@ fn PlainGame.press_in_warehouse(edit self, key: Char) {
       }
 
       @draft = Message {}
+      @wants_tip = true
     }
     'n' => @visit(@at + 1)
     'p' => @visit(@at - 1)
-    'h' => if not @floor().is_won() { @floors[@at].hints += 1 }
+    'h' => if not @floor().is_won() {
+      if not @wants_tip or @floor().hints == 0 { @floors[@at].hints += 1 }
+      @wants_tip = false
+    }
     's' => @page = :scores
     '?' => @page = :help
     else => @press_trait(key)
@@ -156,7 +161,9 @@ fn PlainGame.press_in_warehouse(edit self, key: Char) {
 }
 
 fn PlainGame.visit(edit self, at: Int) {
-  if 0 <= at < @floors.size { (@at, @draft, @shows_top) = (at, Message {}, false) }
+  if 0 <= at < @floors.size {
+    (@at, @draft, @shows_top, @wants_tip) = (at, Message {}, false, false)
+  }
 }
 
 fn PlainGame.press_trait(edit self, key: Char) {

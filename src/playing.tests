@@ -4,6 +4,7 @@ import system { FakeDisk, FakeEnv }
 import tasks
 import extra/term_ui as ui
 import ./app { App }
+import ./campaign { recipes }
 import ./eyes { Cell, Sighting, cells_of, shade, sightings, text_of }
 import ./generator { generate_levels }
 import ./levels { Level }
@@ -94,6 +95,7 @@ fn expect_true_game(screen: Screen, model: PlainGame) {
   expect text_of(screen[0]).starts_with("Level {model.at + 1}:")
   expect text_of(screen[0]).contains("NOT SAVED") == model.is_not_saved
   expect_true_score(screen, floor)
+  if not floor.is_won() { expect_true_advice(text_of(screen[verdict_row]), model) }
   expect_true_picture(screen, floor, model.draft)
   expect_true_radio(screen, floor, model.shows_top)
   expect_true_draft(screen, floor, model.draft)
@@ -111,6 +113,23 @@ fn expect_true_score(screen: Screen, floor: Floor) {
     expect verdict.contains(if over_par == 0 { "and on par!" } else { "but {over_par} over par" })
     expect shade(screen[verdict_row][1].style.color) == if over_par == 0 { :green } else { :yellow }
   }
+}
+
+// The line has the tip, or else the latest hint, which is known by its step and what it holds back.
+fn expect_true_advice(line: Str, model: PlainGame) {
+  floor = model.floor()
+  if model.wants_tip or floor.hints == 0 {
+    expect line == recipes[model.at].tip
+    return
+  }
+
+  var hints = List<(Int, Int)>()
+  for at, broadcast in floor.level.solution {
+    for held_back in reverse 0..broadcast.filter.size { hints.push((at + 1, held_back)) }
+  }
+
+  (step, held_back) = hints[(floor.hints - 1) % hints.size]
+  expect line.starts_with("Hint: step {step} of") and line.count("?") == held_back
 }
 
 fn expect_true_picture(screen: Screen, floor: Floor, draft: Message) {
@@ -363,6 +382,14 @@ test "whichever key I slip onto, one more gets my list back, to be undone in the
 
   expect game.state.attempt().plan == before.plan and game.state.attempt().ends == before.ends
   game.play("u".repeat(before.plan.size + 2))
+}
+
+test "x shows the tip whatever came before, and the hints go on rightly whatever follows" {
+  set_time_limit(120s)
+  var game = sample_match()
+  game.play(each("", "h", "hhh", "y\rh", "hyc44\r") + "x")
+  expect text_of(game.screen()[verdict_row]) == recipes[0].tip
+  game.play(each("", "x", "u", "r\r", "p", "np", "s", "yc44\rhu") + "hshs")
 }
 
 with Env = FakeEnv { vars: Map.of_pairs([("XDG_STATE_HOME", "state")]) },
