@@ -48,7 +48,7 @@ None.
 - Sending by Enter or f, x, a u that brings a list back and a change of level start a fresh RECALL.
   An Esc that closes a dialog does nothing else.
 - Hints cost nothing, but the scores say how many were asked for. After the last, they start over.
-  There are none while the level is won.
+  There are none while the level is won. The tip that x shows stays until h or a change of level.
 - q tries to save, and asks only if a broadcast or a best would still be lost. It doesn't ask for
   hints, the level that I'm on, or taking broadcasts back. A second q quits with status 0, and Esc
   or Enter withdraws the question. It stays open through a resize. Ctrl-C never asks.

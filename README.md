@@ -102,6 +102,10 @@ Each level remembers the last list that `x` cleared, until the game ends. With n
 `u` brings it back, once, and further presses take its broadcasts back in the usual order. A cleared
 list isn't saved, and q doesn't ask about it.
 
+A hint takes the place of the level's tip, and `x` shows the tip again, even with no broadcasts out.
+The next `h` then shows the hint that you last had, without counting another. So does coming back to
+the level.
+
 ## What's proved
 
 The proofs are about calls that return. None of them rules out a panic, or a loop that never ends.
@@ -145,8 +149,8 @@ that a dialog keeps your keys from the game behind it, are only tested.
   best to lose. That the question is on the screen, and takes a second q, is only tested.
 - Under `--no-save`, or if the folder is out of reach, any broadcast or best is something to lose.
   Otherwise it's one that's missing from the save, unless the save has a best that's as good, or a
-  newer list for that level. An unsaved undo, restart or hint doesn't count, so you can lose those
-  without being asked.
+  newer list for that level. A hint or the taking back of broadcasts doesn't count, and nor does a
+  list that was cleared, so you can lose those without being asked.
 - Ctrl-C and stopping signals go through the same last save as q. That writes nothing only if it has
   just looked, and no best, hint or later list is missing. That the write gets through after a
   signal, or else standard error says why, is only tested.
@@ -189,7 +193,8 @@ written to it, and that q knows what the file has, are only tested.
   terminals send Enter, Backspace and the arrows.
 - The words. Each condition's wording is compared with what it matches, for every possible robot.
   The rule in level 11's tip and the help is compared with what the robots do.
-- The hints. Typing what they say wins every level of ten seeds on par.
+- The hints. Typing what they say wins every level of ten seeds on par. Whether the tip or a hint
+  shows, and which hint, is compared with the plain model.
 - The options, the help, and that the question about quitting fits in 40 by 6. src/window.tests
   plays the whole game in a simulated window, and test/run.stet plays the built program.
 - Coming back. src/saving.tests kills the game, cuts the power and fails the disk as one or two

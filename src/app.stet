@@ -14,6 +14,7 @@ pub type App {
   pub readonly attempts: List<Attempt>,
   pub readonly level_index: Size,
   pub readonly draft: Broadcast = Broadcast {},  // the broadcast that's being put together
+  is_hint_hidden: Bool = false,                  // A restart shows the tip in its place.
   pub dialog: Dialog? = none,
   pub is_asking_to_quit: Bool = false,      // This covers any dialog, and shows at any size.
   pub readonly autosave: Autosave? = none,  // none under --no-save
@@ -179,6 +180,7 @@ pub fn App.restart(edit self) {
 
   @attempts[@level_index].restart()
   @draft = Broadcast {}
+  @is_hint_hidden = true
 }
 
 // For the proof alone: an undo straight after a restart gives back the list, with its order of
@@ -197,12 +199,17 @@ pub fn undo_reverses_restart(before: App) -> Bool {
     and now.hints_taken == was.hints_taken
 }
 
-pub fn App.take_hint(edit self) { @attempts[@level_index].take_hint() }
+// Shows the latest hint again if it's hidden, and otherwise the next one.
+pub fn App.take_hint(edit self) {
+  has_hidden_hint = @is_hint_hidden and @attempt().hints_taken > 0
+  if not has_hidden_hint { @attempts[@level_index].take_hint() }
+  @is_hint_hidden = false
+}
 
-// The latest hint. After the last one, they start over.
+// The latest hint, unless it's hidden. After the last one, they start over.
 pub fn App.hint(self) -> Text? {
   taken = @attempt().hints_taken
-  if taken == 0 { return none }
+  if taken == 0 or @is_hint_hidden { return none }
   hints = hints_for(@attempt().level.solution)
   hints[(taken - 1) % hints.size]
 }
@@ -236,5 +243,6 @@ fn App.go_to(edit self, level_index: Size) {
   require level_index < @attempts.size, level_index != @level_index
 
   @draft = Broadcast {}
+  @is_hint_hidden = false
   @level_index = level_index
 }
