@@ -24,6 +24,7 @@ None.
 11. Unless I chose `--no-save`, if I leave by q, Ctrl-C or a stopping signal and get no warning, I
     come back to the broadcasts, bests and hints that I last saw, apart from what another window
     changed. So I do after a kill, unless the header said "NOT SAVED" or the save had gone.
+    A window that started without reaching its save keeps the saved play that it never showed.
 12. A saved best never gets worse or goes missing, whatever another window does, and even if the
     game is killed in the middle of saving.
 13. Every best that I'm shown really wins its level, whatever is in the save.

@@ -151,8 +151,8 @@ that a dialog keeps your keys from the game behind it, are only tested.
   Otherwise it's one that's missing from the save, unless the save has a best that's as good, or a
   newer list for that level. A hint or the taking back of broadcasts doesn't count, and nor does a
   list that was cleared, so you can lose those without being asked.
-- Ctrl-C and stopping signals go through the same last save as q. That writes nothing only if it has
-  just looked, and no best, hint or later list is missing. That the write gets through after a
+- Ctrl-C and stopping signals go through the same last save as q. That tries to write, unless it has
+  just looked and no best, hint or later list is missing. That the write gets through after a
   signal, or else standard error says why, is only tested.
 - Asking, backing out and typing on a terminal that's too small change no broadcast, filter or
   score.

@@ -105,6 +105,8 @@ pub fn App.save_if_changed(edit self) {
 }
 
 pub fn App.save_before_quitting(edit self) {
+  claim if @autosave is not none { Autosave.save_before_quitting called }
+
   if edit @autosave is some(autosave) { autosave.save_before_quitting(@attempts, @level_index) }
 }
 
@@ -163,7 +165,10 @@ pub fn App.undo(edit self) {
     joined(@attempt().plan, @draft, latest_end(was.ends)) == was.plan
       and @attempt().cleared == was.cleared
   } else if was.cleared is some(list) {
-    @attempt().plan == list.plan and @attempt().cleared is none and @draft == Broadcast {}
+    @attempt().plan == list.plan
+      and @attempt().ends == list.ends
+      and @attempt().cleared is none
+      and @draft == Broadcast {}
   } else {
     @attempt().plan.is_empty() and @draft == old @draft
   }
@@ -177,6 +182,7 @@ pub fn App.undo(edit self) {
 
 pub fn App.restart(edit self) {
   claim @level_index == old @level_index and @attempt().plan.is_empty()
+  claim if (old self).attempt().plan.is_empty() { @attempt() == (old self).attempt() }
 
   @attempts[@level_index].restart()
   @draft = Broadcast {}

@@ -108,6 +108,7 @@ fn is_back_pressed() -> Bool {
 // A player who has typed q by mistake, next to w and 1, would otherwise lose what isn't saved.
 pub fn ask_to_quit(edit state: App) {
   claim (ui.quit called) == (old state.is_asking_to_quit or has_nothing_to_lose(state))
+  claim before ui.quit() { App.save_before_quitting called }
   claim ui.quit called or state.is_asking_to_quit
   claim is_same_game(old state, state)
 
