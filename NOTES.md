@@ -5,33 +5,30 @@ None.
 
 ## Rules that must always hold
 1. A robot obeys the lowest broadcast in the list that matches it, whichever keys built the list. A
-   broadcast moves no robot that it doesn't match.
+   broadcast moves no robot that it doesn't match, and f never changes, drops or reorders the
+   broadcasts that were already out.
 2. Any broadcasts that gather exactly the faulty robots win, however many they are. Nothing wins
    while a faulty robot is loose or a healthy one is gathered.
-3. Every level can be won at par, with the kinds of broadcast that it allows.
-4. No level has a shortcut: par is the fewest conditions that win it.
-5. My score is the number of conditions that I broadcast. My best is one that I really won with,
-   and it never gets worse.
-6. Undo puts every robot back where it was before the last broadcast that I sent, by Enter or by f.
-   With no broadcasts out, it brings back the last list that x cleared.
-7. The screen tells the truth about which robots are faulty, matched and gathered, in its words and
+3. Every level can be won at par, with the kinds of broadcast that it allows, and none can be won
+   with fewer conditions.
+4. My score is the number of conditions that I broadcast. Every best that I'm shown is one that I
+   won with, and really wins its level, whatever is in the save. A best never gets worse. A saved
+   one never goes missing, whatever another window does, even if the game is killed as it saves.
+5. Undo puts every robot back where it was before the last broadcast that I sent, by Enter or by f.
+   With no broadcasts out, it brings back the last list of broadcasts that x cleared, exactly as it
+   was and with the same order of undo.
+6. The screen tells the truth about which robots are faulty, matched and gathered, in its words and
    its colors as well as its characters.
-8. One press of q never loses a broadcast or a score, unless the question was already on the screen.
+7. One press of q never loses a broadcast or a score, unless the question was already on the screen.
    A list that x cleared doesn't count.
-9. Resizing the terminal, and asking to quit and then backing out, change no broadcast, filter or
+8. Resizing the terminal, and asking to quit and then backing out, change no broadcast, filter or
    score.
-10. An Esc that drops conditions never changes whether I'm recalling or sending back.
-11. Unless I chose `--no-save`, if I leave by q, Ctrl-C or a stopping signal and get no warning, I
+9. An Esc that drops conditions never changes whether I'm recalling or sending back.
+10. Unless I chose `--no-save`, if I leave by q, Ctrl-C or a stopping signal and get no warning, I
     come back to the broadcasts, bests and hints that I last saw, apart from what another window
     changed. So I do after a kill, unless the header said "NOT SAVED" or the save had gone.
     A window that started without reaching its save keeps the saved play that it never showed.
-12. A saved best never gets worse or goes missing, whatever another window does, and even if the
-    game is killed in the middle of saving.
-13. Every best that I'm shown really wins its level, whatever is in the save.
-14. A damaged save is never overwritten or removed, even if it's damaged while I play.
-15. f never changes, drops or reorders the broadcasts that were already out.
-16. x and then u gives me back exactly the list that I had, with the same order of undo, if it had
-    any broadcast.
+11. A damaged save is never overwritten or removed, even if it's damaged while I play.
 
 ## Other rules
 - A level has 12 to 24 robots, no two alike, and at least three of them are faulty.
