@@ -1,4 +1,4 @@
-import ./samples { crew, has, lacks, recall, recall_level, send_back, send_back_level }
+import ./helpers/samples { crew, has, lacks, recall, recall_level, send_back, send_back_level }
 
 fn Attempt.gathered(self) -> List<Bool> { crew.map(robot => @is_gathered(robot)) }
 

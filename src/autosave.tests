@@ -1,5 +1,5 @@
 import system { FakeDisk, FakeEnv }
-import ./samples { recall, recall_level }
+import ./helpers/samples { recall, recall_level }
 
 with Env = FakeEnv { vars: Map.of_pairs([("XDG_STATE_HOME", "state")]) },
   Fs, Disk, FileInfo, FileControl = FakeDisk.new()

@@ -1,4 +1,4 @@
-import ./samples { recall_level }
+import ./helpers/samples { recall_level }
 import ./view
 
 test "the whole help shows at 80 by 24, below the header" {

@@ -1,25 +1,11 @@
 // These tests play the real main while the saves are taken away from it, or the clock is changed.
-import io
 import server/scenarios {
-  main_host, move_clock, read_file, remove_file, run_command, set_disk_fault, write_file,
+  move_clock, read_file, remove_file, run_command, set_disk_fault, write_file,
 }
-import ./saving { first_save, play_and_quit }
-import ./window { Window, on_machine, radio_lines }
-
-fn move_folder(from: Path, to: Path) {
-  main_host().run_function(() => io.rename(from, to) catch e { panic("{e}") })
+import ./helpers/machine {
+  first_save, move_folder, on_machine, put_folder_back, put_folder_out_of_reach,
 }
-
-// Moves the folder of saves away, and puts an ordinary file in its place.
-fn put_folder_out_of_reach() {
-  move_folder("state/recall", "state/away")
-  write_file("state/recall", "")
-}
-
-fn put_folder_back() {
-  remove_file("state/recall")
-  move_folder("state/away", "state/recall")
-}
+import ./helpers/window { Window, play_and_quit, radio_lines }
 
 // Saves two levels' lists, and sets the clock back. Then sends green and blue in a window that
 // can't reach the folder, and puts the folder back.

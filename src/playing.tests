@@ -5,12 +5,12 @@ import tasks
 import extra/term_ui as ui
 import ./app { App }
 import ./campaign { recipes }
-import ./eyes { Cell, Sighting, cells_of, shade, sightings, text_of }
+import ./helpers/eyes { Cell, Sighting, cells_of, shade, sightings, text_of }
 import ./generator { generate_levels }
 import ./levels { Level }
-import ./phrasebook { fits, keys_to_send, phrases }
-import ./plain_game { Floor, Message, PlainGame, PlainSave, Trouble }
-import ./samples { recall_level, send_back_level }
+import ./helpers/phrasebook { fits, keys_to_send, phrases }
+import ./helpers/plain_game { Floor, Message, PlainGame, PlainSave, Trouble }
+import ./helpers/samples { recall_level, send_back_level }
 import ./save_folder
 import ./saves { Save }
 import ./view

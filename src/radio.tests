@@ -1,4 +1,4 @@
-import ./samples { recall, send_back }
+import ./helpers/samples { recall, send_back }
 
 const yellow = Condition { feature: :color(:yellow) }
 const crate = Condition { feature: :load(:crate) }

@@ -1,5 +1,5 @@
 import system { FakeDisk, FakeEnv }
-import ./samples { recall_level }
+import ./helpers/samples { recall_level }
 
 with Env = FakeEnv { vars: Map.of_pairs([("XDG_STATE_HOME", "state"), ("HOME", "home")]) },
   Fs, Disk, FileInfo, FileControl = FakeDisk.new()

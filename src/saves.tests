@@ -1,4 +1,4 @@
-import ./samples { has, lacks, recall, recall_level, send_back, send_back_level }
+import ./helpers/samples { has, lacks, recall, recall_level, send_back, send_back_level }
 
 fn sample_levels() -> List<Level> { [recall_level(), send_back_level()] }
 

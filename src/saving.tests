@@ -3,19 +3,8 @@ import sim
 import server/scenarios {
   CommandResult, main_host, read_file, remove_file, run_command, set_disk_fault, write_file,
 }
-import ./window { Window, on_machine }
-
-pub const first_save = "state/recall/seed-1.json"
-
-fn files() -> Map<Text, List<u8>> { main_host().edit_disk(disk => copy disk.files) }
-
-// Types the keys into a new window, kills it, and returns what it last showed.
-fn play_and_kill(arguments: Str, keys: Str = "") -> Text {
-  var window = Window.open(arguments)
-  screen = window.press(keys)
-  window.game.signal(:kill)
-  screen
-}
+import ./helpers/machine { files, first_save, on_machine }
+import ./helpers/window { Window, play_and_kill, play_and_quit }
 
 test "a seed resumes where it was left, without its filter or its dialog" with scenarios {
   on_machine(() => {
@@ -79,14 +68,6 @@ test "a save that's removed while I play comes back whole at the next change" wi
     _ = window.press("n")
     expect play_and_kill("--seed 1 --level 1") == won
   })
-}
-
-// Types the keys into a new window, and then q, which has to quit at once.
-pub fn play_and_quit(arguments: Str, keys: Str = "") -> Text {
-  var window = Window.open(arguments)
-  screen = window.press(keys)
-  expect window.exit_code_after("q") == 0
-  screen
 }
 
 test "a worse win after coming back leaves the best alone" with scenarios {

@@ -1,9 +1,9 @@
 import random
 import ./levels { wins }
-import ./plain_solver { fewest_conditions }
+import ./helpers/plain_solver { fewest_conditions }
 import ./radio { condition_count, only_recalls }
 import ./robots { Color, Drive, Load, Robot }
-import ./samples { crew, has, lacks, recall, recall_level }
+import ./helpers/samples { crew, has, lacks, recall, recall_level }
 
 fn expect_agreement(roster: [Entry], allows_send_back: Bool, budget: Size) {
   plan = cheapest_plan(roster, allows_send_back, budget)

@@ -1,10 +1,10 @@
 // A Session runs the view with no terminal.
 import ./generator { generate_levels }
 import ./hints
-import ./phrasebook { conditions_in, keys_to_send, read_broadcast, read_winner }
+import ./helpers/phrasebook { conditions_in, keys_to_send, read_broadcast, read_winner }
 import ./radio { Broadcast }
 import ./robots
-import ./samples { has, recall_level, send_back_level }
+import ./helpers/samples { has, recall_level, send_back_level }
 
 fn sample_game() -> App { App.new(42, [recall_level(), send_back_level()]) }
 

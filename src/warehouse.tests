@@ -1,4 +1,4 @@
-import ./eyes { Sighting, cells_of, sightings }
+import ./helpers/eyes { Sighting, cells_of, sightings }
 import ./generator { generate_levels }
 import ./levels { Level }
 import ./radio { Condition }

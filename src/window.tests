@@ -1,66 +1,6 @@
 // These tests run the real main in a simulated window, which they type into, resize and look at.
-import extra/tui
-import server/scenarios { HostProcess, start_command }
-import ./main
-
-pub type Window {
-  pub game: HostProcess,
-  pane: tui.Pane = tui.Pane.new(80, 24, 0),
-  bytes_shown: Size = 0,
-}
-
-// The machine starts with no saves.
-pub fn on_machine(scene: fn()) {
-  scenarios.run(main.main, autostart: false, settings: ["XDG_STATE_HOME=state"], scene)
-}
-
-pub fn Window.start(arguments: Str) -> Window {
-  Window { game: start_command(arguments, has_terminal: true) }
-}
-
-pub fn Window.open(arguments: Str) -> Window {
-  var window = Window.start(arguments)
-  _ = window.screen()
-  window
-}
-
-fn play_in_window(arguments: Str, play: fn(edit Window)) {
-  on_machine(() => {
-    var window = Window.open(arguments)
-    play(edit window)
-  })
-}
-
-// Gives the game a second to draw, and returns what's then on the screen.
-pub fn Window.screen(edit self) -> Text {
-  expect @game.wait_for_exit(1s) is none
-  @last_drawn()
-}
-
-pub fn Window.last_drawn(edit self) -> Text {
-  output = @game.terminal_output()
-  _ = @pane.push(output.bytes[@bytes_shown..])
-  @bytes_shown = output.size
-  @pane.frame(0).text()
-}
-
-pub fn Window.press(edit self, keys: Str) -> Text {
-  @game.type_text(keys)
-  @screen()
-}
-
-pub fn Window.resize(edit self, columns: tui.Dimension, rows: tui.Dimension) -> Text {
-  @pane.resize(columns, rows)
-  @game.resize(columns, rows)
-  @screen()
-}
-
-pub fn Window.exit_code_after(self, keys: Str) -> Int? {
-  @game.type_text(keys)
-  @game.wait_for_exit(1s)
-}
-
-pub fn Window.has_said_why(self) -> Bool { @game.terminal_output().contains("wasn't saved: ") }
+import server/scenarios
+import ./helpers/window { Window, expect_to_show, play_in_window, radio_lines }
 
 test "q on a small terminal asks before it loses a score, and a second q quits" with scenarios {
   play_in_window("--seed 1 --no-save", (edit window) => {
@@ -140,22 +80,6 @@ test "after a win, Esc twice drops a SEND BACK, and Enter goes on" with scenario
     expect window.press("\tr\x1b\x1b\r").contains("Level 9:")
     expect window.press("p") == won
   })
-}
-
-// The broadcasts that the radio shows, with each one's wrapped lines joined up.
-pub fn radio_lines(screen: Str) -> List<Text> {
-  var lines = List<Text>()
-  for row in screen.lines()[5..16] {
-    words = row.replace("┃", "").cut_text("│").1?.replace("│", "").trim() else panic("no radio")
-    if words.is_empty() or words == "No broadcasts yet." { continue }
-    if words[0].is_digit() { lines.push(words) } else { lines[lines.size - 1].add(" {words}") }
-  }
-
-  lines
-}
-
-fn expect_to_show(screen: Str, texts: [Str]) {
-  for text in texts { expect screen.contains(text) }
 }
 
 test "f puts a recall of everyone above a send-back" with scenarios {

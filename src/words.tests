@@ -1,4 +1,4 @@
-import ./phrasebook { conditions_in, fits }
+import ./helpers/phrasebook { conditions_in, fits }
 import ./radio { Broadcast }
 import ./robots { Color, Drive, Robot, aisles, features }
 

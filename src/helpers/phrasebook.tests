@@ -1,6 +1,6 @@
 // What the words on the screen mean to a player, and which keys say them. It's written from the
 // README and plain English, and shares no code with the game, so keep it that way.
-import ./robots { Robot }
+import ../robots { Robot }
 
 pub data Phrase { key: Char, name: Text, wanted: Text, unwanted: Text }
 

@@ -1,7 +1,7 @@
 // Small hand-made levels, and short ways to write broadcasts, for the other tests.
-import ./levels { Level }
-import ./radio { Broadcast, Condition }
-import ./robots { Feature, Robot }
+import ../levels { Level }
+import ../radio { Broadcast, Condition }
+import ../robots { Feature, Robot }
 
 pub fn has(feature: Feature) -> Condition { Condition { feature } }
 pub fn lacks(feature: Feature) -> Condition { Condition { feature, is_wanted: false } }

@@ -1,6 +1,6 @@
 // A slow and obvious model of the game, written from the README and the notes. It keeps broadcasts
 // as words, and undoes one by going back to a snapshot. It takes only the puzzles from the game.
-import ./levels { Level }
+import ../levels { Level }
 import ./phrasebook { fits, phrases }
 
 pub data Message { is_recall: Bool = true, conditions: List<Text> = [] }

@@ -1,6 +1,6 @@
 // A slow and obvious solver to compare with. It plays forward, as a player would, and tries every
 // filter from every state that it can reach. It shares no code with the game.
-import ./levels { Entry }
+import ../levels { Entry }
 
 // Which robots each possible condition selects.
 fn conditions(roster: [Entry]) -> List<List<Bool>> {

@@ -1,7 +1,7 @@
 // Reads the screen as a player sees it, by its characters and its colors. It shares no code with
 // the drawing, so keep it that way.
 import extra/tui { Frame, Style }
-import ./robots { Color, Robot }
+import ../robots { Color, Robot }
 
 pub data Cell { char: Char, style: Style }
 
