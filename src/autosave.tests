@@ -1,8 +1,6 @@
-import system { FakeDisk, FakeEnv }
 import ./helpers/samples { recall, recall_level }
 
-with Env = FakeEnv { vars: Map.of_pairs([("XDG_STATE_HOME", "state")]) },
-  Fs, Disk, FileInfo, FileControl = FakeDisk.new()
+with save_folder
 
 test "a first save replaces a later list, even if the file only comes within reach halfway" {
   levels = [recall_level()]

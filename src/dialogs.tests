@@ -1,11 +1,9 @@
 import ./helpers/samples { recall_level }
-import ./view
+import ./helpers/headless { play }
 
 test "the whole help shows at 80 by 24, below the header" {
-  var state = App.new(1, [recall_level()]), session = ui.Session.new((80, 24))
-  session.send_keys("?")
-  frame = session.render((edit provider) => with ui.View = edit provider { view.show(edit state) })
-  lines = frame.text().lines().map(line => copy line)
+  var state = App.new(1, [recall_level()])
+  lines = play(edit state, "?").lines().map(line => copy line)
   expect lines[0].contains("Level 1: First call") and lines[0].contains("conditions 0   par 3")
   expect lines[1].contains("How to play") and lines[22].contains("╰")
 

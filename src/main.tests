@@ -1,11 +1,11 @@
 // These tests run the real main on a fake terminal. Time is simulated, so waiting takes no time.
 import sockets { FakeSignals }
-import system { FakeDisk, FakeEnv, FakeLog, FakeStdin, FakeStdout }
+import system { FakeLog, FakeStdin, FakeStdout }
 import unix { FakeTerminal }
 import extra/tui
+import ./helpers/headless { render }
 
-with Env = FakeEnv { vars: Map.of_pairs([("XDG_STATE_HOME", "state")]) },
-  Fs, Disk, FileInfo, FileControl = FakeDisk.new(),
+with save_folder,
   Log = FakeLog.new(),
   Signals = FakeSignals.new(),
   Stdin = FakeStdin { input: [], stays_open: true },
@@ -117,7 +117,7 @@ type Typing = List<(Pace, Keystroke)> where it.size <= 20
 fn screen_for_keys(seed: Int, level: Int, keys: [tui.Key]) -> Text {
   var app = App.new(seed, generate_levels(seed), level - 1), session = ui.Session.new((80, 24))
   for key in keys { session.send_event(:key(key, :plain)) }
-  session.render((edit provider) => with ui.View = edit provider { view.show(edit app) }).text()
+  render(edit session, edit app).text()
 }
 
 fn expect_every_key_to_count(typing: [(Pace, Keystroke)]) {

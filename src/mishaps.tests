@@ -2,10 +2,9 @@
 import server/scenarios {
   move_clock, read_file, remove_file, run_command, set_disk_fault, write_file,
 }
-import ./helpers/machine {
-  first_save, move_folder, on_machine, put_folder_back, put_folder_out_of_reach,
-}
+import ./helpers/machine { move_folder, on_machine, put_folder_back, put_folder_out_of_reach }
 import ./helpers/window { Window, play_and_quit, radio_lines }
+import ./save_folder { first_save }
 
 // Saves two levels' lists, and sets the clock back. Then sends green and blue in a window that
 // can't reach the folder, and puts the folder back.

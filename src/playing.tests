@@ -1,6 +1,5 @@
 // Types the same keys into the game and a plain model of it, and reads the screen after each one.
 import random
-import system { FakeDisk, FakeEnv }
 import tasks
 import extra/term_ui as ui
 import ./app { App }
@@ -10,10 +9,10 @@ import ./generator { generate_levels }
 import ./levels { Level }
 import ./helpers/phrasebook { fits, keys_to_send, phrases }
 import ./helpers/plain_game { Floor, Message, PlainGame, PlainSave, Trouble }
-import ./helpers/samples { recall_level, send_back_level }
+import ./helpers/samples { sample_levels }
+import ./helpers/headless { render }
 import ./save_folder
 import ./saves { Save }
-import ./view
 import ./words { filter_text, order_text }
 
 type Screen = List<List<Cell>>
@@ -40,11 +39,7 @@ fn Match.of(seed: Int, levels: [Level], level_index: Size) -> Match {
   }
 }
 
-fn Match.screen(edit self) -> Screen {
-  cells_of(@session.render((edit provider) => with ui.View = edit provider {
-    view.show(edit @state)
-  }))
-}
+fn Match.screen(edit self) -> Screen { cells_of(render(edit @session, edit @state)) }
 
 fn Match.press(edit self, key: Char) {
   @session.send_keys("{key}", uses_alt: false)
@@ -305,8 +300,6 @@ test "the screen is true after every key of a long game" {
   }
 }
 
-fn sample_levels() -> List<Level> { [recall_level(), send_back_level()] }
-
 fn sample_match() -> Match { Match.of(42, sample_levels(), 0) }
 
 // Presses a key. Whatever the model says, that mustn't lose anything without a warning.
@@ -392,8 +385,7 @@ test "x shows the tip whatever came before, and the hints go on rightly whatever
   game.play(each("", "x", "u", "r\r", "p", "np", "s", "yc44\rhu") + "hshs")
 }
 
-with Env = FakeEnv { vars: Map.of_pairs([("XDG_STATE_HOME", "state")]) },
-  Fs, Disk, FileInfo, FileControl = FakeDisk.new()
+with save_folder
 
 // Opens a window on the sample levels, as they're saved.
 fn resume_match(edit plain_save: PlainSave) -> Match {

@@ -1,10 +1,6 @@
-import system { FakeDisk, FakeEnv }
 import ./helpers/samples { recall_level }
 
-with Env = FakeEnv { vars: Map.of_pairs([("XDG_STATE_HOME", "state"), ("HOME", "home")]) },
-  Fs, Disk, FileInfo, FileControl = FakeDisk.new()
-
-const sample_file = "state/recall/seed-1.json"
+with save_folder
 
 fn won() -> Save {
   var game = Save.blank(1, 1)
@@ -17,13 +13,15 @@ fn find_sample() -> Found { find(1, [recall_level()]) }
 fn save_sample(mine: Save) -> Save { save(mine, [recall_level()], overrules: false) }
 
 test "a save is found again, and a later one keeps its best" {
+  Env.vars["HOME"] = "home"  // XDG_STATE_HOME comes first.
   expect find_sample() is :no_save
   expect save_sample(won()) == won() and save_sample(Save.blank(1, 1)) == won()
   expect find_sample() == :save(won()) and find(2, [recall_level()]) is :no_save
-  expect Fs.files.keys() == [sample_file]
+  expect Fs.files.keys() == [first_save]
 }
 
 test "saves go under HOME if XDG_STATE_HOME isn't set" {
+  Env.vars["HOME"] = "home"
   if each(false, true) {
     Env.vars["XDG_STATE_HOME"] = ""
   } else {
@@ -47,14 +45,14 @@ test "with no folder to use, no save is damaged, and saving fails" {
 
 test "a damaged save is named, and isn't overwritten" {
   contents: Text = each("", won().encode().first_bytes(40), Save.blank(2, 1).encode())
-  Fs.files[sample_file] = contents.bytes
+  Fs.files[first_save] = contents.bytes
   expect find_sample() is :damaged(damaged) and damaged.file.ends_with("seed-1.json")
   expect save_sample(won()) fails Damaged { .. }
-  expect Fs.files[sample_file] == contents.bytes
+  expect Fs.files[first_save] == contents.bytes
 }
 
 test "a save that can't be read is damaged" {
-  Fs.files["{sample_file}/inside"] = []
+  Fs.files["{first_save}/inside"] = []
   expect find_sample() is :damaged(_)
   expect save_sample(won()) fails _
 }

@@ -1,6 +1,4 @@
-import ./helpers/samples { has, lacks, recall, recall_level, send_back, send_back_level }
-
-fn sample_levels() -> List<Level> { [recall_level(), send_back_level()] }
+import ./helpers/samples { has, lacks, recall, recall_level, sample_levels, send_back }
 
 // The first level is won and restarted, and the second has a broadcast of each kind out.
 const sample_text = `{"seed":-7,"level_index":1,"levels":[`

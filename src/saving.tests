@@ -3,8 +3,9 @@ import sim
 import server/scenarios {
   CommandResult, main_host, read_file, remove_file, run_command, set_disk_fault, write_file,
 }
-import ./helpers/machine { files, first_save, on_machine }
+import ./helpers/machine { files, on_machine }
 import ./helpers/window { Window, play_and_kill, play_and_quit }
+import ./save_folder { first_save }
 
 test "a seed resumes where it was left, without its filter or its dialog" with scenarios {
   on_machine(() => {

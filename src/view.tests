@@ -4,22 +4,8 @@ import ./hints
 import ./helpers/phrasebook { conditions_in, keys_to_send, read_broadcast, read_winner }
 import ./radio { Broadcast }
 import ./robots
-import ./helpers/samples { has, recall_level, send_back_level }
-
-fn sample_game() -> App { App.new(42, [recall_level(), send_back_level()]) }
-
-// Types the keys, and returns the text on the screen.
-fn play(edit state: App, keys: Str, size: (Int, Int) = (80, 24)) -> Text {
-  var session = ui.Session.new(size)
-  session.send_keys(keys, uses_alt: false)
-  frame = session.render((edit provider) => with ui.View = edit provider { show(edit state) })
-  frame.text()
-}
-
-fn screen_after(keys: Str) -> Text {
-  var state = sample_game()
-  play(edit state, keys)
-}
+import ./helpers/samples { has }
+import ./helpers/headless { game_at_last_level, play, render, sample_game, screen_after }
 
 test "the first screen has the level, its par and the roster" {
   screen = screen_after("")
@@ -142,7 +128,7 @@ test "after a win, f sends only a broadcast that has been begun" {
 test "the header and the verdict are solid bars" {
   var state = sample_game(), session = ui.Session.new((80, 24))
   session.send_keys("yc44\r")
-  frame = session.render((edit provider) => with ui.View = edit provider { show(edit state) })
+  frame = render(edit session, edit state)
   expect ui.highlighted_text(frame).contains(each("Level 1", "par 3", "Just those robots"))
 }
 
@@ -309,17 +295,17 @@ test "the scores follow the last level" {
 fn quits_after(keys: Str) -> Bool {
   var state = sample_game(), session = ui.Session.new((80, 24))
   session.send_keys(keys, uses_alt: false)
-  _ = session.render((edit provider) => with ui.View = edit provider { show(edit state) })
+  _ = render(edit session, edit state)
   session.has_quit()
 }
 
 test "a terminal that's too small takes no key but q and the answers to its question" {
   var state = sample_game(), session = ui.Session.new(each((79, 24), (80, 23)))
   screen = play(edit state, "y\r")
-  for (keys, has_quit) in [("b\ruxn", false), ("qb\x1b", false), ("quxn\r\r", false)] {
+  for keys in ["b\ruxn", "qb\x1b", "quxn\r\r"] {
     session.send_keys(keys, uses_alt: false)
-    _ = session.render((edit provider) => with ui.View = edit provider { show(edit state) })
-    expect session.has_quit() == has_quit and play(edit state, "") == screen
+    _ = render(edit session, edit state)
+    expect not session.has_quit() and play(edit state, "") == screen
   }
 }
 
@@ -327,10 +313,6 @@ test "q asks first if there's anything to lose" {
   expect quits_after(each("q", "?q", "y\rqq", "y\rsqq"))
   expect not quits_after(each("y\rq", "y\rnq", "yc44\rxq", "y\rsq", "y\rq\x1bq"))
   expect screen_after("y\rnq").contains("--level 2 --seed 42")
-}
-
-fn game_at_last_level(seed: Int) -> App {
-  App.new(seed, List.filled(recipes.size, recall_level()), recipes.size - 1)
 }
 
 const question = "Quit? Scores aren't saved. q quits, and Esc or Enter cancels. To return here:"

@@ -3,8 +3,6 @@ import io
 import server/scenarios { main_host, remove_file, write_file }
 import ../main
 
-pub const first_save = "state/recall/seed-1.json"
-
 // The machine starts with no saves.
 pub fn on_machine(scene: fn()) {
   scenarios.run(main.main, autostart: false, settings: ["XDG_STATE_HOME=state"], scene)

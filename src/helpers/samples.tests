@@ -26,3 +26,5 @@ pub fn recall_level() -> Level {
 pub fn send_back_level() -> Level {
   Level.new(crew, [recall([has(:color(:yellow))]), send_back([has(:aisle(4))])])
 }
+
+pub fn sample_levels() -> List<Level> { [recall_level(), send_back_level()] }
