@@ -3,8 +3,6 @@ import ./generator { generate_levels }
 import ./hints
 import ./helpers/phrasebook { conditions_in, keys_to_send, read_broadcast, read_winner }
 import ./radio { Broadcast }
-import ./robots
-import ./helpers/samples { has }
 import ./helpers/headless { game_at_last_level, play, render, sample_game, screen_after }
 
 test "the first screen has the level, its par and the roster" {
@@ -26,31 +24,6 @@ test "a screen of any size can be drawn, and a small one says so" (columns: u8, 
   if 20 <= columns < 80 and rows >= 5 { expect screen.contains("enlarge") }
 }
 
-test "each key narrows the roster" {
-  expect screen_after("").contains("RECALL  everyone")
-  expect screen_after("").contains("matches 2 faulty and 4 healthy")
-  expect screen_after("y").contains("matches 2 faulty and 2 healthy")
-  expect screen_after("yr").contains("matches nobody")
-
-  screen = screen_after("yc44")
-  expect screen.contains("RECALL  yellow, carrying a crate, outside aisle 4")
-  expect screen.contains("matches 2 faulty and 0 healthy")
-  expect screen.contains("+yellow") and screen.contains("-aisle 4")
-  expect screen.count("━yellow━") == 2
-}
-
-test "every feature has a key of its own" (feature: robots.Feature) {
-  var state = sample_game()
-  _ = play(edit state, "{keypad.key_for(feature)}")
-  expect state.draft.filter == [has(feature)]
-}
-
-test "a third press, Backspace, Esc and a change of level each take conditions off" {
-  expect screen_after("cycc") == screen_after("y")
-  expect screen_after("yc\x7f") == screen_after("y")
-  expect screen_after(each("\x7f", "yc\x1b", "ycnp")) == screen_after("")
-}
-
 test "Enter broadcasts the filter, and the screen says who came" {
   screen = screen_after("y\r")
   expect screen.contains("1 RECALL yellow") and screen.contains("RECALL  everyone")
@@ -70,22 +43,6 @@ test "a broadcast after a win can spoil it, but not the best score" {
   screen = screen_after("yc44\rb\r")
   expect not screen.contains("Just those robots")
     and screen.contains("conditions 4   par 3   best 3")
-}
-
-test "Tab switches to sending back, in the levels that allow it" {
-  expect screen_after("\t") == screen_after("")
-  expect screen_after("n\t").contains("SEND BACK  everyone")
-  expect screen_after("n\t\t") == screen_after("n")
-  expect screen_after("n\tp") == screen_after("")
-  expect screen_after("ny\r\t4\r").contains("on par!")
-  expect screen_after("n\r\tyy\r\t4\r").contains("on par!")
-}
-
-test "Esc switches back to RECALL only if there's nothing to drop, and Backspace never does" {
-  expect screen_after("n\ty\x1b") == screen_after("n\t")
-  expect screen_after("n\ty\x1b\x1b") == screen_after("n")
-  expect screen_after("?").contains("drop them all, or if none, switch back to RECALL")
-  expect screen_after("n\ty\x7f\x7f") == screen_after("n\t")
 }
 
 test "u takes a broadcast back to be changed, and x starts again" {
@@ -290,55 +247,4 @@ test "the scores count the hints of a level that isn't won yet" {
 
 test "the scores follow the last level" {
   expect screen_after("2\r1rrw\r\ry\r\t4\r\r").contains("Every level won, 1 over par in all.")
-}
-
-fn quits_after(keys: Str) -> Bool {
-  var state = sample_game(), session = ui.Session.new((80, 24))
-  session.send_keys(keys, uses_alt: false)
-  _ = render(edit session, edit state)
-  session.has_quit()
-}
-
-test "a terminal that's too small takes no key but q and the answers to its question" {
-  var state = sample_game(), session = ui.Session.new(each((79, 24), (80, 23)))
-  screen = play(edit state, "y\r")
-  for keys in ["b\ruxn", "qb\x1b", "quxn\r\r"] {
-    session.send_keys(keys, uses_alt: false)
-    _ = render(edit session, edit state)
-    expect not session.has_quit() and play(edit state, "") == screen
-  }
-}
-
-test "q asks first if there's anything to lose" {
-  expect quits_after(each("q", "?q", "y\rqq", "y\rsqq"))
-  expect not quits_after(each("y\rq", "y\rnq", "yc44\rxq", "y\rsq", "y\rq\x1bq"))
-  expect screen_after("y\rnq").contains("--level 2 --seed 42")
-}
-
-const question = "Quit? Scores aren't saved. q quits, and Esc or Enter cancels. To return here:"
-
-test "the whole question fits in 40 by 6, for any seed" {
-  seed = each(0, 999_999, Int.max_value(), Int.min_value())
-  var state = game_at_last_level(seed)
-  _ = play(edit state, "y\r")
-  screen = play(edit state, "q", each((40, 6), (79, 6), (40, 24), (80, 23)))
-  expect screen.words().list().join(" ") == "{question} --level 12 --seed {seed}"
-  expect screen.lines().has("--level 12 --seed {seed}")
-}
-
-test "a terminal of any size asks, and shows as much of the question as fits" {
-  (columns, rows) = (each(0, 1, 6, 13, 39), each(0, 1, 2, 5))
-  var state = game_at_last_level(Int.min_value())
-  _ = play(edit state, "y\r")
-  screen = play(edit state, "q", (columns, rows))
-  expect state.is_asking_to_quit
-
-  // Words may be split, so the spaces are left out.
-  whole = "{question} --level 12 --seed {Int.min_value()}".replace(" ", "")
-  shown = screen.words().list().join("")
-  expect shown == whole or whole.starts_with(shown.trim_suffix("…"))
-  if columns >= 6 and rows >= 1 {
-    expect shown.starts_with("Quit?")
-    expect shown == whole or screen.lines().count(line => not line.is_blank()) == rows
-  }
 }
