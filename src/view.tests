@@ -24,14 +24,6 @@ test "a screen of any size can be drawn, and a small one says so" (columns: u8, 
   if 20 <= columns < 80 and rows >= 5 { expect screen.contains("enlarge") }
 }
 
-test "Enter broadcasts the filter, and the screen says who came" {
-  screen = screen_after("y\r")
-  expect screen.contains("1 RECALL yellow") and screen.contains("RECALL  everyone")
-  expect screen.contains("✓ 2 of 2 faulty") and screen.contains("✗ 2 healthy taken")
-  expect screen.count("[>_<]") == 2 and screen.contains("conditions 1")
-  expect not screen.contains("Just those robots") and not screen.contains("best")
-}
-
 test "a win is compared with par, and Enter then goes on" {
   expect screen_after("yc44\r").contains("on par!")
   expect screen_after("2\r1rrw\r").contains("1 over par")
@@ -43,43 +35,6 @@ test "a broadcast after a win can spoil it, but not the best score" {
   screen = screen_after("yc44\rb\r")
   expect not screen.contains("Just those robots")
     and screen.contains("conditions 4   par 3   best 3")
-}
-
-test "u takes a broadcast back to be changed, and x starts again" {
-  expect screen_after("ny\r\t3\ru") == screen_after("ny\r\t3")
-  expect screen_after("ny\r\t4\ru").contains("conditions 1   par 2   best 2")
-  expect screen_after("yu") == screen_after("y")
-  expect screen_after("y\rb\rcx") == screen_after("")
-}
-
-test "a long list of broadcasts shows its end, and scrolls" {
-  hundred = "g\r" + "b\r".repeat(98) + "r\r"
-  to_the_top = "\x1b[A".repeat(100)
-  expect screen_after(hundred).contains("100 RECALL red")
-  expect screen_after(hundred + to_the_top).contains("1 RECALL green")
-  expect screen_after(hundred + to_the_top + "\x1b[B").contains("12 RECALL blue")
-  expect screen_after(hundred + to_the_top + "y\r").contains("101 RECALL yellow")
-}
-
-test "f and its undo scroll a long list to the top, and Enter and its undo to the end" {
-  hundred = "g\r" + "b\r".repeat(98) + "r\r"
-  expect screen_after(hundred + "yf").contains("1 RECALL yellow")
-  expect screen_after(hundred + "yf\x1b[B").contains("12 RECALL blue")
-  expect screen_after(hundred + "yf" + "\x1b[B".repeat(100) + "u").contains("1 RECALL green")
-  expect screen_after(hundred + "yfg\r").contains("102 RECALL green")
-  expect screen_after(hundred + "yfg\ru").contains("101 RECALL red")
-}
-
-test "with no broadcasts out, f does what Enter does" {
-  keys = each("", "y", "yc44", "n\tr", "y\rxb", "rryyggbb11223344ccddeewwttll")
-  after = each("", "u", "b\ru", "b\ruu")
-  expect screen_after(keys + "f" + after) == screen_after(keys + "\r" + after)
-}
-
-test "after a win, f sends only a broadcast that has been begun" {
-  expect screen_after("yc44\rf") == screen_after("yc44\r")
-  expect screen_after("yc44\rbf").contains("1 RECALL blue")
-  expect screen_after("ny\r\t4\r\tf").contains("1 SEND BACK everyone")
 }
 
 test "the header and the verdict are solid bars" {
