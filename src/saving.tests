@@ -1,7 +1,7 @@
 // These tests leave the real main and come back to it, on a simulated machine.
 import sim
 import server/scenarios {
-  CommandResult, main_host, read_file, remove_file, run_command, set_disk_fault, write_file,
+  main_host, read_file, remove_file, run_command, set_disk_fault, write_file,
 }
 import ./helpers/machine { files, on_machine }
 import ./helpers/window { Window, play_and_kill, play_and_quit }
@@ -16,33 +16,6 @@ test "a seed resumes where it was left, without its filter or its dialog" with s
     expect play_and_kill("--seed 1 --level 1").contains("conditions 1   par 1   best 1")
     expect play_and_kill("--seed 1").contains("Level 1:")
     expect play_and_kill("--seed 2").contains("conditions 0   par 1\n")
-  })
-}
-
-test "--no-save neither reads a save nor writes one" with scenarios {
-  on_machine(() => {
-    write_file(first_save, "damaged")
-    before = files()
-    screen = play_and_kill("--no-save " + each("--seed 1", "--seed 2", ""), "h\r")
-    expect screen.contains("1 RECALL everyone") and not screen.contains("NOT SAVED")
-    expect files() == before
-  })
-}
-
-test "on a full disk the header warns, until a change catches up on everything" with scenarios {
-  on_machine(() => {
-    var window = Window.open("--seed 1")
-    set_disk_fault(:full)
-    expect not window.press("d").contains("NOT SAVED")
-    expect window.press("\rnh4\r").lines()[0].contains("NOT SAVED")
-    set_disk_fault(:ok)
-    expect window.press("w").contains("NOT SAVED")
-    expect not window.press(each("h", "\r", "u", "x", "n")).contains("NOT SAVED")
-    expect window.exit_code_after("\x03") == 130
-    expect not window.game.terminal_output().contains("wasn't saved")
-
-    expect play_and_kill("--seed 1 --level 1").contains("conditions 1   par 1   best 1")
-    expect play_and_kill("--seed 1 --level 2").contains("Hint: step 1 of 1")
   })
 }
 
@@ -108,86 +81,6 @@ test "q that catches up doesn't replace broadcasts that were changed later" with
   })
 }
 
-test "--no-save shows no saved best, asks before quitting and changes nothing" with scenarios {
-  on_machine(() => {
-    _ = play_and_quit("--seed 1", "d\r")
-    before = files()
-    var window = Window.open("--seed 1 --no-save")
-    expect window.screen().lines()[0].words().list().join(" ")
-      == "Level 1: First call conditions 0 par 1"
-    expect window.press("n4w\rq").contains("Quit?")
-    expect window.exit_code_after("q") == 0 and files() == before
-  })
-}
-
-test "while saving fails, q asks only if a broadcast or a best would be lost" with scenarios {
-  (keys, asks) = each(
-    ("h", false),
-    ("n", false),
-    ("u", false),
-    ("x", false),
-    ("y\ru", false),
-    ("pu\r", false),  // wins the first level again, as it's saved
-    ("\r", true),
-    ("uw\r", true),
-    ("x4w\rx", true),  // only a best
-  )
-
-  on_machine(() => {
-    var window = Window.open("--seed 1")
-    _ = window.press("d\r\r4\r")
-    set_disk_fault(:full)
-    expect window.press(keys).contains("NOT SAVED")
-    if each(false, true) { _ = window.resize(40, 6) }
-    if asks { expect window.press("q").contains("Quit?") }
-    expect window.exit_code_after("q") == 0 and window.has_said_why()
-  })
-}
-
-test "while saving fails, q asks about an f, but not about undoing one" with scenarios {
-  (keys, asks) = each(
-    ("u", false),
-    ("uu", false),
-    ("uuu", false),
-    ("uf", false),  // puts it back as it's saved
-    ("yfu", false),
-    ("yf", true),
-    ("u\r", true),  // moves it to the bottom
-    ("uuf", true),
-  )
-
-  on_machine(() => {
-    var window = Window.open("--seed 1")
-    _ = window.press("r\rg\rbf")
-    set_disk_fault(:full)
-    expect window.press(keys).contains("NOT SAVED")
-    if asks { expect window.press("q").contains("Quit?") }
-    expect window.exit_code_after("q") == 0 and window.has_said_why()
-  })
-}
-
-test "q tries to save again, whether it has asked yet or not" with scenarios {
-  on_machine(() => {
-    var window = Window.open("--seed 1")
-    set_disk_fault(:full)
-    _ = window.press("d\r" + each("", "q"))
-    set_disk_fault(:ok)
-    expect window.exit_code_after("q") == 0 and not window.has_said_why()
-    expect play_and_quit("--seed 1").contains("best 1")
-  })
-}
-
-test "q with everything saved writes nothing" with scenarios {
-  on_machine(() => {
-    var window = Window.open("--seed 1")
-    _ = window.press("d\r")
-    _ = play_and_quit("--seed 1", "xnn")
-    before = files()
-    set_disk_fault(each(:ok, :full), optional: true)
-    expect window.exit_code_after("q") == 0 and not window.has_said_why() and files() == before
-  })
-}
-
 test "q notices a save that was damaged or removed after the last change" with scenarios {
   on_machine(() => {
     var window = Window.open("--seed 1")
@@ -200,12 +93,6 @@ test "q notices a save that was damaged or removed after the last change" with s
     remove_file(first_save)
     expect window.exit_code_after("q") == 0 and play_and_quit("--seed 1") == won
   })
-}
-
-fn seed_after_opening(arguments: Str) -> Int {
-  screen = play_and_quit(arguments, "s")
-  (_, some(rest)) = screen.cut_text("Scores for seed ") else panic("there's no seed in {screen}")
-  rest.cut(' ').0.to_int() else panic("the seed isn't a number")
 }
 
 test "a start with no options resumes the level, the broadcasts and the hints" with scenarios {
@@ -260,80 +147,6 @@ test "with a file in the folder's place, I play on until there's a folder" with 
   })
 }
 
-test "the latest seed is the one last opened or changed, and not the last to quit" with scenarios {
-  on_machine(() => {
-    first = seed_after_opening("")
-    expect seed_after_opening("") == first and seed_after_opening("--no-save") != first
-
-    var a = Window.open("--seed 1"), b = Window.open("--seed 2")
-    _ = a.press("y")
-    expect seed_after_opening("") == 2
-    _ = a.press(each("\r", "h", "n"))
-    expect b.exit_code_after("q") == 0 and seed_after_opening("") == 1
-  })
-}
-
-test "removing a save forgets its seed, and losing the recent list forgets none" with scenarios {
-  on_machine(() => {
-    for seed in [3, 2, 1] { _ = play_and_quit("--seed {seed}", "h") }
-    remove_file(first_save)
-    if each(false, true) { write_file("state/recall/recent.json", "[3,") }
-    expect seed_after_opening("") == 2 and not play_and_quit("--seed 1").contains("Hint")
-  })
-}
-
-test "a damaged latest save stops a start with no options, but not --new" with scenarios {
-  on_machine(() => {
-    for seed in [2, 1] { _ = play_and_quit("--seed {seed}") }
-    write_file(first_save, "")
-    refusal = run_command("")
-    expect refusal.exit_code == 1 and refusal.stderr.contains(first_save)
-    expect seed_after_opening("--new") is not 1 | 2 and read_file(first_save) == ""
-  })
-}
-
-test "--list has a line for each seed, and --level and --new choose among them" with scenarios {
-  on_machine(() => {
-    expect run_command("--list") == CommandResult { stdout: "No saved games.\n" }
-    expect main_host().edit_disk(disk => not disk.is_folder("state"))
-
-    _ = play_and_quit("--seed 2", "g\r")
-    _ = play_and_quit("--seed 1", "d\r\r4wbb\r")
-    before = files()
-    stdout = "seed 1: 2 of 12 won, 1 on par, at level 2 (latest)\n"
-      + "seed 2: 1 of 12 won, 1 on par, at level 1\n"
-    expect run_command("--list") == CommandResult { stdout } and files() == before
-
-    screen = play_and_quit("--level 3", "s")
-    expect screen.contains("Level 3:") and screen.contains("Scores for seed 1 ")
-    expect play_and_quit("--new").contains("Level 1:")
-    third = seed_after_opening("")
-    expect run_command("--list").stdout.lines() == [
-      "seed 1: 2 of 12 won, 1 on par, at level 3",
-      "seed 2: 1 of 12 won, 1 on par, at level 1",
-      "seed {third}: 0 of 12 won, 0 on par, at level 1 (latest)",
-    ]
-  })
-}
-
-test "options that don't go together are refused" with scenarios {
-  on_machine(() => {
-    for arguments in [
-      "--new --seed 1",
-      "--new --seed 1 --no-save",
-      "--list --seed 1",
-      "--list --level 1",
-      "--list --new",
-      "--no-save --list",
-    ] {
-      refusal = run_command(arguments, has_terminal: true)
-      expect refusal.exit_code == 2 and refusal.stderr.contains("can't be used with")
-    }
-
-    expect files().is_empty()
-  })
-}
-
 test "a save that's cut in half stops only its own seed, and stays as it is" with scenarios {
   on_machine(() => {
     _ = play_and_quit("--seed 2", "g\r")
@@ -350,18 +163,6 @@ test "a save that's cut in half stops only its own seed, and stays as it is" wit
     expect listed.stdout == "seed 2: 1 of 12 won, 1 on par, at level 1 (latest)\n"
     expect listed.exit_code == 1 and listed.stderr.contains(first_save)
     expect read_file(first_save) == half
-  })
-}
-
-test "--list doesn't say that there are no saves if it can't read them" with scenarios {
-  on_machine(() => {
-    write_file(first_save, "")
-    if each(false, true) {
-      main_host().edit_disk(disk => disk.denied = ["state/recall"])
-    }
-
-    listed = run_command("--list")
-    expect listed.exit_code == 1 and listed.stdout == "" and listed.stderr.contains("state/recall")
   })
 }
 
@@ -440,19 +241,5 @@ test "a window that saves in the middle of another's save loses nothing of eithe
     if interruption is none { _ = b.press("d\r") }
     expect play_and_kill("--seed 1 --level 2") == a.screen() and a.screen().contains("best 2")
     expect play_and_kill("--seed 1 --level 1") == b.screen() and b.screen().contains("best 1")
-  })
-}
-
-test "--help and the help explain saving, and the help leaves the warning in sight" with scenarios {
-  on_machine(() => {
-    usage = run_command("--help").stdout
-    for words in ["is saved", "$XDG_STATE_HOME/recall", "--new", "--no-save", "--list"] {
-      expect usage.contains(words)
-    }
-
-    write_file("state", "")
-    screen = play_and_kill("", "?")
-    expect screen.contains("each change is saved") and screen.contains("escape back")
-    expect screen.lines()[0].contains("NOT SAVED")
   })
 }

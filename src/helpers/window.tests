@@ -88,3 +88,9 @@ pub fn play_and_kill(arguments: Str, keys: Str = "") -> Text {
   window.game.signal(:kill)
   screen
 }
+
+pub fn seed_after_opening(arguments: Str) -> Int {
+  screen = play_and_quit(arguments, "s")
+  (_, some(rest)) = screen.cut_text("Scores for seed ") else panic("there's no seed in {screen}")
+  rest.cut(' ').0.to_int() else panic("the seed isn't a number")
+}
