@@ -1,10 +1,158 @@
-// These tests play the real main while the saves are taken away from it, or the clock is changed.
+// Saves that are removed, damaged or out of reach, and each way of leaving the game then.
 import server/scenarios {
-  move_clock, read_file, remove_file, run_command, set_disk_fault, write_file,
+  main_host, move_clock, read_file, remove_file, run_command, set_disk_fault, write_file,
 }
 import ./helpers/machine { move_folder, on_machine, put_folder_back, put_folder_out_of_reach }
-import ./helpers/window { Window, play_and_quit, radio_lines }
+import ./helpers/window { Window, play_and_kill, play_and_quit, radio_lines, seed_after_opening }
 import ./save_folder { first_save }
+
+fn win_first_level() -> Window {
+  var window = Window.open("--seed 1")
+  expect window.press("d\r").contains("best 1")
+  window
+}
+
+table Exit | status: Int {
+  ctrl_c   | 130
+  sigint   | 130
+  sigterm  | 143
+  sighup   | 129
+  sigquit  | 131
+}
+
+fn Window.leave(self, exit: Exit) {
+  match exit {
+    :ctrl_c => @game.type_text("\x03")
+    :sigint => @game.signal(:int)
+    :sigterm => @game.signal(:term)
+    :sighup => @game.signal(:hup)
+    :sigquit => @game.signal(:quit)
+  }
+
+  expect @game.wait_for_exit(20s) == exit.status and not @game.terminal_output().contains("Quit?")
+}
+
+test "a save that's removed while I play comes back whole at the next change" with scenarios {
+  on_machine(() => {
+    var window = Window.open("--seed 1")
+    won = window.press("d\r")
+    remove_file(first_save)
+    _ = window.press("n")
+    expect play_and_kill("--seed 1 --level 1") == won
+  })
+}
+
+test "Ctrl-C or a signal puts back a save that was removed" with scenarios {
+  on_machine(() => {
+    window = win_first_level()
+    remove_file(first_save)
+    window.leave(each(Exit.all))
+    expect not window.game.terminal_output().contains("recall:")
+    expect run_command("--list").stdout == "seed 1: 1 of 12 won, 1 on par, at level 1 (latest)\n"
+  })
+}
+
+test "a save that's damaged while I play is left alone, and leaving says why" with scenarios {
+  on_machine(() => {
+    var window = Window.open("--seed 1")
+    write_file(first_save, "damaged")
+    expect window.press("d\r").contains("NOT SAVED")
+    expect window.exit_code_after("\x03") == 130
+    expect window.game.terminal_output().contains("wasn't saved: the save {first_save} is damaged")
+    expect read_file(first_save) == "damaged"
+
+    refusal = run_command("--seed 1")
+    expect refusal.exit_code == 1 and refusal.stderr.lines().size == 1
+    expect refusal.stderr.contains(first_save) and refusal.stderr.contains("--new")
+  })
+}
+
+test "a save that's cut in half stops only its own seed, and stays as it is" with scenarios {
+  on_machine(() => {
+    _ = play_and_quit("--seed 2", "g\r")
+    _ = play_and_quit("--seed 1", "d\r")
+    whole = read_file(first_save) else panic("there's no save")
+    half = whole.first_bytes(whole.size / 2)
+    write_file(first_save, half)
+
+    refusal = run_command("--seed 1", has_terminal: true)
+    expect refusal.exit_code == 1 and refusal.stderr.contains(first_save)
+    expect play_and_quit("--seed 2").contains("best 1")
+
+    listed = run_command("--list")
+    expect listed.stdout == "seed 2: 1 of 12 won, 1 on par, at level 1 (latest)\n"
+    expect listed.exit_code == 1 and listed.stderr.contains(first_save)
+    expect read_file(first_save) == half
+  })
+}
+
+test "q notices a save that was damaged or removed after the last change" with scenarios {
+  on_machine(() => {
+    var window = Window.open("--seed 1")
+    won = window.press("d\r")
+    write_file(first_save, "damaged")
+    question = window.press("q")
+    expect question.contains("Quit?") and question.contains("NOT SAVED")
+    expect read_file(first_save) == "damaged"
+
+    remove_file(first_save)
+    expect window.exit_code_after("q") == 0 and play_and_quit("--seed 1") == won
+  })
+}
+
+test "Ctrl-C or a signal leaves a damaged save alone, and says so" with scenarios {
+  on_machine(() => {
+    window = win_first_level()
+    write_file(first_save, "junk")
+    window.leave(each(Exit.all))
+    expect window.has_said_why() and read_file(first_save) == "junk"
+  })
+}
+
+test "a damaged latest save stops a start with no options, but not --new" with scenarios {
+  on_machine(() => {
+    for seed in [2, 1] { _ = play_and_quit("--seed {seed}") }
+    write_file(first_save, "")
+    refusal = run_command("")
+    expect refusal.exit_code == 1 and refusal.stderr.contains(first_save)
+    expect seed_after_opening("--new") is not 1 | 2 and read_file(first_save) == ""
+  })
+}
+
+test "with a file in the folder's place, I play on until there's a folder" with scenarios {
+  on_machine(() => {
+    write_file("state", "")
+    var window = Window.open("--seed 1")
+    screen = window.press("d\r")
+    expect screen.contains("on par!") and screen.lines()[0].contains("NOT SAVED")
+    expect window.press("q").contains("Quit?") and window.press("\x1b") == screen
+
+    remove_file("state")
+    main_host().edit_disk(disk => disk.folders["state"] = true)
+    expect not window.press("n").contains("NOT SAVED") and window.exit_code_after("q") == 0
+
+    var again = Window.open("")
+    expect again.screen().contains("Level 2:")
+    expect again.press("p").contains("conditions 1   par 1   best 1")
+  })
+}
+
+test "q asks if the folder has gone out of reach, and tries again" with scenarios {
+  on_machine(() => {
+    var window = win_first_level()
+    put_folder_out_of_reach()
+    question = window.press("q")
+    expect question.contains("Quit?") and question.lines()[0].contains("NOT SAVED")
+
+    is_put_back = each(false, true)
+    if is_put_back {
+      _ = window.press("\x1b")
+      put_folder_back()
+    }
+
+    expect window.exit_code_after("q") == 0 and window.has_said_why() == not is_put_back
+  })
+}
 
 // Saves two levels' lists, and sets the clock back. Then sends green and blue in a window that
 // can't reach the folder, and puts the folder back.
@@ -37,68 +185,6 @@ test "q asks about those lists if the folder is back, but the disk is full" with
     var window = play_out_of_reach_an_hour_earlier()
     set_disk_fault(:full)
     expect window.press("q").contains("Quit?")
-  })
-}
-
-table Exit | status: Int {
-  ctrl_c   | 130
-  sigint   | 130
-  sigterm  | 143
-  sighup   | 129
-  sigquit  | 131
-}
-
-fn Window.leave(self, exit: Exit) {
-  match exit {
-    :ctrl_c => @game.type_text("\x03")
-    :sigint => @game.signal(:int)
-    :sigterm => @game.signal(:term)
-    :sighup => @game.signal(:hup)
-    :sigquit => @game.signal(:quit)
-  }
-
-  expect @game.wait_for_exit(20s) == exit.status and not @game.terminal_output().contains("Quit?")
-}
-
-fn win_first_level() -> Window {
-  var window = Window.open("--seed 1")
-  expect window.press("d\r").contains("best 1")
-  window
-}
-
-test "Ctrl-C or a signal puts back a save that was removed" with scenarios {
-  on_machine(() => {
-    window = win_first_level()
-    remove_file(first_save)
-    window.leave(each(Exit.all))
-    expect not window.game.terminal_output().contains("recall:")
-    expect run_command("--list").stdout == "seed 1: 1 of 12 won, 1 on par, at level 1 (latest)\n"
-  })
-}
-
-test "Ctrl-C or a signal leaves a damaged save alone, and says so" with scenarios {
-  on_machine(() => {
-    window = win_first_level()
-    write_file(first_save, "junk")
-    window.leave(each(Exit.all))
-    expect window.has_said_why() and read_file(first_save) == "junk"
-  })
-}
-
-test "q asks if the folder has gone out of reach, and tries again" with scenarios {
-  on_machine(() => {
-    var window = win_first_level()
-    put_folder_out_of_reach()
-    question = window.press("q")
-    expect question.contains("Quit?") and question.lines()[0].contains("NOT SAVED")
-
-    is_put_back = each(false, true)
-    if is_put_back {
-      _ = window.press("\x1b")
-      put_folder_back()
-    }
-
-    expect window.exit_code_after("q") == 0 and window.has_said_why() == not is_put_back
   })
 }
 

@@ -1,5 +1,5 @@
 // Which game a start opens, with each option or none.
-import server/scenarios { read_file, remove_file, run_command, write_file }
+import server/scenarios { remove_file, run_command, write_file }
 import ./helpers/machine { files, on_machine }
 import ./helpers/window { Window, play_and_kill, play_and_quit, seed_after_opening }
 import ./save_folder { first_save }
@@ -23,16 +23,6 @@ test "removing a save forgets its seed, and losing the recent list forgets none"
     remove_file(first_save)
     if each(false, true) { write_file("state/recall/recent.json", "[3,") }
     expect seed_after_opening("") == 2 and not play_and_quit("--seed 1").contains("Hint")
-  })
-}
-
-test "a damaged latest save stops a start with no options, but not --new" with scenarios {
-  on_machine(() => {
-    for seed in [2, 1] { _ = play_and_quit("--seed {seed}") }
-    write_file(first_save, "")
-    refusal = run_command("")
-    expect refusal.exit_code == 1 and refusal.stderr.contains(first_save)
-    expect seed_after_opening("--new") is not 1 | 2 and read_file(first_save) == ""
   })
 }
 

@@ -28,3 +28,6 @@ pub fn send_back_level() -> Level {
 }
 
 pub fn sample_levels() -> List<Level> { [recall_level(), send_back_level()] }
+
+// The keys that win level 2 of seed 1 with three conditions, which is one over par.
+pub const win_over_par = "4wbb\r"
