@@ -47,8 +47,18 @@ test "Ctrl-C or a signal puts back a save that was removed" with scenarios {
     window = win_first_level()
     remove_file(first_save)
     window.leave(each(Exit.all))
-    expect not window.game.terminal_output().contains("recall:")
+    expect not window.has_reported_anything()
     expect run_command("--list").stdout == "seed 1: 1 of 12 won, 1 on par, at level 1 (latest)\n"
+  })
+}
+
+test "q doesn't put back a removed save that never had a broadcast or a hint" with scenarios {
+  on_machine(() => {
+    var window = Window.open("--seed 1")
+    _ = window.press("n")
+    remove_file(first_save)
+    expect window.exit_code_after("q") == 0 and not window.has_reported_anything()
+    expect run_command("--list").stdout == "No saved games.\n"
   })
 }
 
@@ -154,6 +164,26 @@ test "q asks if the folder has gone out of reach, and tries again" with scenario
   })
 }
 
+test "q says that the folder is out of reach, even with nothing to ask about" with scenarios {
+  on_machine(() => {
+    var window = Window.open("--seed 1")
+    _ = window.press("n")
+    put_folder_out_of_reach()
+    expect window.exit_code_after("q") == 0 and window.has_said_why()
+  })
+}
+
+test "q doesn't ask about an x that couldn't reach the save" with scenarios {
+  on_machine(() => {
+    var window = Window.open("--seed 1")
+    _ = window.press("r\r")
+    put_folder_out_of_reach()
+    expect window.exit_code_after("xq") == 0 and window.has_said_why()
+    put_folder_back()
+    expect radio_lines(play_and_quit("--seed 1")) == ["1 RECALL red"]
+  })
+}
+
 // Saves two levels' lists, and sets the clock back. Then sends green and blue in a window that
 // can't reach the folder, and puts the folder back.
 fn play_out_of_reach_an_hour_earlier() -> Window {
@@ -185,6 +215,40 @@ test "q asks about those lists if the folder is back, but the disk is full" with
     var window = play_out_of_reach_an_hour_earlier()
     set_disk_fault(:full)
     expect window.press("q").contains("Quit?")
+  })
+}
+
+test "a list that a start out of reach changed and emptied replaces the saved one" with scenarios {
+  on_machine(() => {
+    _ = play_and_quit("--seed 1", "d\r")
+    put_folder_out_of_reach()
+    var window = Window.open("--seed 1")
+    _ = window.press("g\ru")
+    put_folder_back()
+    expect window.exit_code_after("q") == 0 and not window.has_reported_anything()
+
+    screen = play_and_quit("--seed 1")
+    expect screen.contains("No broadcasts yet.")
+      and screen.contains("conditions 0   par 1   best 1")
+  })
+}
+
+test "a start out of reach replaces saved lists only the first time that it saves" with scenarios {
+  on_machine(() => {
+    _ = play_and_quit("--seed 1", "r\r")
+    put_folder_out_of_reach()
+    var a = Window.open("--seed 1")
+    expect a.press("g\r").contains("NOT SAVED")
+    put_folder_back()
+    expect not a.press("h").contains("NOT SAVED")
+
+    var b = Window.open("--seed 1")
+    expect radio_lines(b.screen()) == ["1 RECALL green"]
+    expect b.exit_code_after("y\rq") == 0 and a.exit_code_after("hq") == 0
+
+    var again = Window.open("--seed 1")
+    expect radio_lines(again.screen()) == ["1 RECALL green", "2 RECALL yellow"]
+    expect again.press("s").contains("2 hints")
   })
 }
 

@@ -3,7 +3,7 @@ import sim
 import server/scenarios { set_disk_fault }
 import ./helpers/machine { on_machine }
 import ./helpers/samples { win_over_par }
-import ./helpers/window { Window, play_and_kill, play_and_quit }
+import ./helpers/window { Window, play_and_kill, play_and_quit, radio_lines }
 
 test "two windows on a seed keep the lower best and the last broadcasts" with scenarios {
   on_machine(() => {
@@ -74,5 +74,17 @@ test "a window that saves in the middle of another's save loses nothing of eithe
     if interruption is none { _ = b.press("d\r") }
     expect play_and_kill("--seed 1 --level 2") == a.screen() and a.screen().contains("best 2")
     expect play_and_kill("--seed 1 --level 1") == b.screen() and b.screen().contains("best 1")
+  })
+}
+
+test "a list that u brings back replaces one that another window sent meanwhile" with scenarios {
+  on_machine(() => {
+    var a = Window.open("--seed 1"), b = Window.open("--seed 1")
+    _ = a.press("r\rx")
+    _ = b.press("y\r")
+    expect radio_lines(a.press("u")) == ["1 RECALL red"]
+    expect radio_lines(b.screen()) == ["1 RECALL yellow"]
+    expect a.exit_code_after("q") == 0 and b.exit_code_after("q") == 0
+    expect radio_lines(play_and_quit("--seed 1")) == ["1 RECALL red"]
   })
 }

@@ -68,3 +68,11 @@ test "u brings back only the last list that x cleared, and only once" with scena
     expect window.press("uu").contains("No broadcasts yet.")
   })
 }
+
+test "each level remembers its own cleared list" with scenarios {
+  play_in_window("--seed 1", (edit window) => {
+    expect radio_lines(window.press("r\rxng\rxpu")) == ["1 RECALL red"]
+    expect radio_lines(window.press("nu")) == ["1 RECALL green"]
+    expect_to_show(window.press("nu"), ["Level 3:", "No broadcasts yet."])
+  })
+}

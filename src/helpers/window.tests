@@ -55,6 +55,9 @@ pub fn Window.exit_code_after(self, keys: Str) -> Int? {
   @game.wait_for_exit(1s)
 }
 
+// Standard error goes to the terminal too.
+pub fn Window.has_reported_anything(self) -> Bool { @game.terminal_output().contains("recall:") }
+
 pub fn Window.has_said_why(self) -> Bool { @game.terminal_output().contains("wasn't saved: ") }
 
 // The broadcasts that the radio shows, with each one's wrapped lines joined up.
