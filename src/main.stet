@@ -42,7 +42,7 @@ data Options {
 Options is cli.Cli { level as "--level N", seed as "--seed N" }
 
 // Enough for a last save to wait its turn at both files, and then to write them.
-const time_to_save = 15s
+const time_to_save = save_folder.longest_wait * 2 + 5s
 
 // How long the program has to finish after a signal such as SIGTERM.
 const time_to_stop = time_to_save + 5s

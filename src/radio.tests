@@ -21,7 +21,7 @@ test "an empty filter matches everyone, and a contradiction nobody" (robot: Robo
   expect not recall([yellow, Condition { feature: :color(:red) }]).matches(robot)
 }
 
-test "a robot obeys the last broadcast that it matched" {
+test "a robot obeys the lowest broadcast that matches it" {
   expect not gathers([], porter)
   expect gathers([recall([yellow])], porter)
   expect gathers([recall([yellow]), recall([crate])], porter)

@@ -6,8 +6,9 @@ import settings
 import ./levels { Level }
 import ./saves { Save }
 
-// Another window's save takes a few milliseconds, unless it has been stopped halfway.
-const longest_wait = 5s
+// How long to wait for a turn at a file. Another window's save takes a few milliseconds, unless it
+// has been stopped halfway. main's `time_to_save` is worked out from this.
+pub const longest_wait = 5s
 
 pub data Damaged { file: Text }
 

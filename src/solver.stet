@@ -1,8 +1,8 @@
 // Finds the plan that wins a roster with the fewest conditions.
 //
-// It works backward. A robot obeys the last broadcast that it matched, so the last broadcast
-// settles all that it matches, and they have to be all faulty or all healthy. The one before it
-// only has to be right about the robots that are left, and so on.
+// It works backward. A robot obeys the lowest broadcast that matches it, so the bottom one settles
+// all that it matches, and they have to be all faulty or all healthy. The one above it only has to
+// be right about the robots that are left, and so on.
 part proofs/solver
 
 import ./levels { Entry, gathers_exactly, is_allowed, needs_more_than }

@@ -2,7 +2,7 @@
 import ./app { App }
 import ./generator { generate_levels }
 import ./helpers/headless { game_at_last_level, play, screen_after }
-import ./helpers/phrasebook { read_winner }
+import ./helpers/phrasebook { says_lowest_wins }
 
 test "the help and the last level's tip give f" {
   expect screen_after("?")
@@ -20,7 +20,7 @@ test "level 11's tip and the help say which broadcast overrules" {
 
 test "the robots do what level 11's tip and the help would have a player expect" {
   var state = App.new(1, generate_levels(1), 10)
-  winner = read_winner(play(edit state, each("", "?"))) else panic("the screen gives no rule")
+  expect says_lowest_wins(play(edit state, each("", "?")))
 
   // A recall and a send-back of the red robots go out in either order, each by either key.
   is_recall_second = each(false, true)
@@ -28,7 +28,7 @@ test "the robots do what level 11's tip and the help would have a player expect"
   (first_key, second_key) = (each("\r", "f"), each("\r", "f"))
   screen = play(edit state, "\x1b{first}{first_key}{second}{second_key}")
 
-  second_wins = winner is :latest or second_key == "\r"
+  is_second_lowest = second_key == "\r"
   is_nobody_gathered = screen.contains("✓ 0 of") and screen.contains("✗ 0 healthy")
-  expect is_nobody_gathered == (second_wins != is_recall_second)
+  expect is_nobody_gathered == (is_second_lowest != is_recall_second)
 }

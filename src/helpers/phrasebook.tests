@@ -64,13 +64,8 @@ pub fn keys_to_send(broadcast: Str) -> Text {
   keys + "\r"
 }
 
-// Which of two broadcasts that match a robot it obeys.
-pub type Winner = lowest | latest
-
-// What a player would take from the screen, if it gives a rule.
-pub fn read_winner(screen: Str) -> Winner? {
+// Whether the screen tells a player that a robot obeys the lowest broadcast that matches it.
+pub fn says_lowest_wins(screen: Str) -> Bool {
   words = screen.replace("│", " ").words().list().join(" ")
-  if words.contains("obeys the last broadcast") { return :latest }
-  if words.contains("A broadcast overrules those above it") { return :lowest }
-  none
+  words.contains("A broadcast overrules those above it")
 }
