@@ -1,4 +1,6 @@
 // The state of the game, and what the player can do to it. This knows nothing about the screen.
+part proofs/app
+
 import ./attempts { Attempt, joined, keeps_best, latest_end }
 import ./autosave { Autosave, has_saved }
 import ./hints { hints_for }
@@ -187,22 +189,6 @@ pub fn App.restart(edit self) {
   @attempts[@level_index].restart()
   @draft = Broadcast {}
   @is_hint_hidden = true
-}
-
-// For the proof alone: an undo straight after a restart gives back the list, with its order of
-// undo.
-pub fn undo_reverses_restart(before: App) -> Bool {
-  require not before.attempt().plan.is_empty()
-  claim result
-
-  var after = copy before
-  after.restart()
-  after.undo()
-  (was, now) = (before.attempt(), after.attempt())
-  now.plan == was.plan
-    and now.ends == was.ends
-    and now.best_plan == was.best_plan
-    and now.hints_taken == was.hints_taken
 }
 
 // Shows the latest hint again if it's hidden, and otherwise the next one.

@@ -1,4 +1,6 @@
 // The player's go at one level: the broadcasts that are out, and the best win so far.
+part proofs/attempts
+
 import ./levels { Level, gathers_exactly, is_allowed, wins }
 import ./radio {
   Broadcast, End, condition_count, cost, describes, ends_gathered, gathers, only_recalls,
@@ -127,7 +129,6 @@ pub spec fn latest_end(ends: [End]) -> End { ends.last() else :bottom }
 pub fn Attempt.send(edit self, broadcast: Broadcast, end: End = :bottom) {
   claim fails == (broadcast.order is :send_back and not @level.allows_send_back)
   claim if fails { self == old self } else { @plan == joined(old @plan, broadcast, end) }
-  claim @level == old @level
 
   // It moves every robot that it describes, unless one below it does too, and no others.
   claim if succeeds {
@@ -142,13 +143,8 @@ pub fn Attempt.send(edit self, broadcast: Broadcast, end: End = :bottom) {
     }
   }
 
-  // A win is recorded, and the best score never gets worse.
+  // A win is recorded.
   claim if succeeds and @is_won() { @best_plan is some(best) and cost(best) <= cost(@plan) }
-  claim if old @best_plan is some(before) {
-    @best_plan is some(best) and cost(best) <= cost(before)
-  }
-
-  claim @best_plan == old @best_plan or @best_plan == @plan
 
   if broadcast.order is :send_back and not @level.allows_send_back { fail SendBackLocked {} }
   proof top_yields(broadcast, @plan)
@@ -161,22 +157,13 @@ pub fn Attempt.send(edit self, broadcast: Broadcast, end: End = :bottom) {
 pub fn Attempt.undo(edit self) -> Broadcast? {
   claim old @plan
     == if result is some(last) { joined(@plan, last, latest_end(old @ends)) } else { [] }
-  claim @level == old @level and @best_plan == old @best_plan
+  claim @best_plan == old @best_plan
 
   if @ends.pop() is some(:top) { @plan.remove(0) } else { @plan.pop() }
 }
 
-// For the proof alone: undo exactly reverses a send to either end, so a run of undos retraces them.
-pub fn undo_reverses_send(before: Attempt, broadcast: Broadcast, end: End) -> Bool {
-  claim if succeeds { result }
-
-  var after = copy before
-  after.send(broadcast, end)
-  after.undo() == broadcast and after.plan == before.plan and after.ends == before.ends
-}
-
 pub fn Attempt.restart(edit self) {
-  claim @plan.is_empty() and @level == old @level and @best_plan == old @best_plan
+  claim @plan.is_empty() and @best_plan == old @best_plan
   claim if (old @plan).is_empty() { self == old self }
 
   if @plan.is_empty() { return }

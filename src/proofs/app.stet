@@ -1,0 +1,17 @@
+// A rule about two of App's methods together. It's a function only because a claim can't edit.
+part of app
+
+// An undo straight after a restart gives back the list, with its order of undo.
+pub fn undo_reverses_restart(before: App) -> Bool {
+  require not before.attempt().plan.is_empty()
+  claim result
+
+  var after = copy before
+  after.restart()
+  after.undo()
+  (was, now) = (before.attempt(), after.attempt())
+  now.plan == was.plan
+    and now.ends == was.ends
+    and now.best_plan == was.best_plan
+    and now.hints_taken == was.hints_taken
+}
