@@ -1,13 +1,14 @@
 // The state of the game, and what the player can do to it. This knows nothing about the screen.
 part proofs/app
 
-import ./attempts { Attempt, joined, keeps_best, latest_end }
+import ./attempts { Attempt, keeps_best }
 import ./autosave { Autosave, has_saved }
 import ./hints { hints_for }
 import ./levels { Level }
 import ./radio { Broadcast, Condition, End, cost }
 import ./robots { Feature }
 import ./saves { Save, holds, is_sound }
+import ./sent_list { joined, latest_end }
 
 pub type Dialog = help | scores
 
@@ -27,9 +28,7 @@ pub type App {
   claim every method { keeps_scores(old @attempts, @attempts) }
   claim every method { changes_only(old @level_index, old @attempts, @attempts) }
   claim every method except [send_draft, undo, restart] {
-    every at, attempt in old @attempts {
-      @attempts[at].plan == attempt.plan and @attempts[at].ends == attempt.ends
-    }
+    every at, attempt in old @attempts { @attempts[at].sent == attempt.sent }
   }
   claim every method except [undo, restart] {
     every at, attempt in old @attempts { @attempts[at].cleared == attempt.cleared }
@@ -64,7 +63,7 @@ pub spec fn has_nothing_to_lose(app: App) -> Bool {
     return has_saved(autosave, app.attempts)
   }
 
-  every attempt in app.attempts { attempt.plan.is_empty() and attempt.best_plan is none }
+  every attempt in app.attempts { attempt.sent.is_empty() and attempt.best_plan is none }
 }
 
 // Everything is the same, apart from how it's saved and whether the player is asked about quitting.
@@ -81,7 +80,7 @@ spec fn changes_only(level_index: Int, before: [Attempt], after: [Attempt]) -> B
 pub fn App.new(seed: Int, levels: [Level], level_index: Size = 0) -> App {
   require level_index < levels.size
   claim result.attempts.map(attempt => attempt.level) == levels
-  claim every attempt in result.attempts { attempt.plan.is_empty() and attempt.best_plan is none }
+  claim every attempt in result.attempts { attempt.sent.is_empty() and attempt.best_plan is none }
 
   App { seed, attempts: levels.map(level => Attempt.new(level)), level_index }
 }
@@ -145,9 +144,9 @@ pub fn App.switch_order(edit self) {
 
 pub fn App.send_draft(edit self, end: End) {
   claim @level_index == old @level_index
-  claim @attempt().plan == joined((old self).attempt().plan, old @draft, end)
+  claim @attempt().sent.plan == joined((old self).attempt().sent.plan, old @draft, end)
   claim if @attempt().is_won() {
-    @attempt().best_plan is some(best) and cost(best) <= cost(@attempt().plan)
+    @attempt().best_plan is some(best) and cost(best) <= cost(@attempt().sent.plan)
   }
 
   @attempts[@level_index].send(@draft, end) catch _ {
@@ -163,16 +162,13 @@ pub fn App.send_draft(edit self, end: End) {
 pub fn App.undo(edit self) {
   spec was = (old self).attempt()
   claim @level_index == old @level_index
-  claim if not was.plan.is_empty() {
-    joined(@attempt().plan, @draft, latest_end(was.ends)) == was.plan
+  claim if not was.sent.is_empty() {
+    joined(@attempt().sent.plan, @draft, latest_end(was.sent.ends)) == was.sent.plan
       and @attempt().cleared == was.cleared
   } else if was.cleared is some(list) {
-    @attempt().plan == list.plan
-      and @attempt().ends == list.ends
-      and @attempt().cleared is none
-      and @draft == Broadcast {}
+    @attempt().sent == list and @attempt().cleared is none and @draft == Broadcast {}
   } else {
-    @attempt().plan.is_empty() and @draft == old @draft
+    @attempt().sent.is_empty() and @draft == old @draft
   }
 
   if @attempts[@level_index].bring_back() {
@@ -183,8 +179,8 @@ pub fn App.undo(edit self) {
 }
 
 pub fn App.restart(edit self) {
-  claim @level_index == old @level_index and @attempt().plan.is_empty()
-  claim if (old self).attempt().plan.is_empty() { @attempt() == (old self).attempt() }
+  claim @level_index == old @level_index and @attempt().sent.is_empty()
+  claim if (old self).attempt().sent.is_empty() { @attempt() == (old self).attempt() }
 
   @attempts[@level_index].restart()
   @draft = Broadcast {}
@@ -215,7 +211,7 @@ pub fn App.has_unsaved_progress(self) -> Bool {
     return autosave.has_unsaved_progress()
   }
 
-  @attempts.any(attempt => attempt.best() is not none or not attempt.plan.is_empty())
+  @attempts.any(attempt => attempt.best() is not none or not attempt.sent.is_empty())
 }
 
 // Goes on from a level that's won. The scores come after the last one.

@@ -55,7 +55,7 @@ test "a hint changes neither the broadcasts nor the best score" {
 test "a broadcast at the top moves only the robots that none below it matches" {
   var attempt = after(send_back_level(), [send_back([has(:aisle(4))])])
   attempt.send(recall([has(:color(:yellow))]), :top)
-  expect attempt.plan == send_back_level().solution and attempt.best() == 2
+  expect attempt.sent.plan == send_back_level().solution and attempt.best() == 2
 
   attempt.send(send_back([has(:color(:yellow))]), :top)
   expect attempt.is_won() and attempt.score() == 3 and attempt.best() == 2
@@ -78,7 +78,7 @@ test "undo retraces broadcasts that went to either end" (sends: List<(Broadcast,
 
   for at, before in reverse earlier {
     expect attempt.undo() == sends[at].0
-    expect attempt.plan == before.plan and attempt.gathered() == before.gathered()
+    expect attempt.sent.plan == before.sent.plan and attempt.gathered() == before.gathered()
   }
 }
 

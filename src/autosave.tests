@@ -1,11 +1,11 @@
-import ./helpers/samples { recall, recall_level }
+import ./helpers/samples { recall, recall_level, sent_in_order }
 
 with save_folder
 
 test "a first save replaces a later list, even if the file only comes within reach halfway" {
   levels = [recall_level()]
   var earlier = Save.blank(1, 1)
-  earlier.levels[0].plan = levels[0].solution
+  earlier.levels[0].sent = sent_in_order(levels[0].solution)
   earlier.levels[0].plan_changed = Clock.now() + 1h
   _ = save_folder.save(earlier, levels, overrules: false)
 
@@ -14,5 +14,5 @@ test "a first save replaces a later list, even if the file only comes within rea
   Fs.read.answer_next(:failed(:other))
   autosave.save([attempt], 0)
   expect autosave.failure is none
-  expect save_folder.find(1, levels) is :save(save) and save.levels[0].plan == attempt.plan
+  expect save_folder.find(1, levels) is :save(save) and save.levels[0].sent == attempt.sent
 }

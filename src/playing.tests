@@ -12,6 +12,7 @@ import ./helpers/plain_game { Floor, Message, PlainGame, PlainSave, Trouble }
 import ./helpers/samples { sample_levels }
 import ./helpers/headless { render }
 import ./save_folder
+import ./save_format { decode, encode }
 import ./saves { Save }
 import ./words { filter_text, order_text }
 
@@ -362,18 +363,18 @@ test "whichever key I slip onto, one more gets my list back, to be undone in the
   set_time_limit(120s)
   var game = sample_match()
   game.play("n" + each("r\r", "y\r\t4\r", "r\r\tbfg\r", "r\rxgfbf"))
-  before = copy game.state.attempt()
+  before = copy game.state.attempt().sent
   slip = each("ycd4uxhf\r\t\x7f\x1b".char_list())
   game.play("{slip}")
 
   // Only u leaves a broadcast in the filter, and it goes back by the key that sent it.
   if slip == 'u' {
     game.play(if before.ends.last() is some(:top) { "f" } else { "\r" })
-  } else if game.state.attempt().plan != before.plan {
+  } else if game.state.attempt().sent.plan != before.plan {
     game.play("u")
   }
 
-  expect game.state.attempt().plan == before.plan and game.state.attempt().ends == before.ends
+  expect game.state.attempt().sent == before
   game.play("u".repeat(before.plan.size + 2))
 }
 
@@ -416,9 +417,9 @@ fn set_trouble(edit save: PlainSave, trouble: Trouble?) {
 // To a window that opens afterward, this is the same as setting the clock back.
 fn date_save_an_hour_later() {
   edit contents = Fs.files["state/recall/seed-42.json"]
-  var save = Save.decode(contents, 42, sample_levels()) else panic("the save is damaged")
+  var save = decode(contents, 42, sample_levels()) else panic("the save is damaged")
   for edit saved in save.levels { saved.plan_changed += 1h }
-  contents = save.encode().into_bytes()
+  contents = encode(save).into_bytes()
 }
 
 // Plays in several windows, which quit or are killed, and open again whatever the trouble.

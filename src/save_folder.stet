@@ -4,6 +4,7 @@ import io
 import json
 import settings
 import ./levels { Level }
+import ./save_format { decode, encode }
 import ./saves { Save }
 
 // How long to wait for a turn at a file. Another window's save takes a few milliseconds, unless it
@@ -43,7 +44,7 @@ pub fn find(seed: Int, levels: [Level]) -> Found {
     return if is_there { :damaged(Damaged { file: file.display() }) } else { :no_folder }
   }
 
-  :save(Save.decode(contents, seed, levels) else return :damaged(Damaged { file: file.display() }))
+  :save(decode(contents, seed, levels) else return :damaged(Damaged { file: file.display() }))
 }
 
 // Merges a window's game into its seed's save, while other windows wait. Returns what's then saved.
@@ -56,7 +57,7 @@ pub fn save(mine: Save, levels: [Level], overrules: Bool) -> Save {
   var merged = copy mine
   io.update(file, wait: longest_wait, contents => {
     merged = mine.merge_into(contents, levels, overrules) else fail Damaged { file: file.display() }
-    merged.encode().into_bytes()
+    encode(merged).into_bytes()
   })
 
   merged

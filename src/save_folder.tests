@@ -44,7 +44,7 @@ test "with no folder to use, no save is damaged, and saving fails" {
 }
 
 test "a damaged save is named, and isn't overwritten" {
-  contents: Text = each("", won().encode().first_bytes(40), Save.blank(2, 1).encode())
+  contents: Text = each("", encode(won()).first_bytes(40), encode(Save.blank(2, 1)))
   Fs.files[first_save] = contents.bytes
   expect find_sample() is :damaged(damaged) and damaged.file.ends_with("seed-1.json")
   expect save_sample(won()) fails Damaged { .. }

@@ -1,12 +1,12 @@
-// What's saved for one seed, and how it's written. This knows nothing about files.
-import json { Json }
-import ./attempts { Attempt, fits, latest_end }
+// What's saved for one seed. This knows nothing about files.
+import ./attempts { Attempt, fits }
 import ./levels { Level }
-import ./radio { Broadcast, End, condition_count, cost }
+import ./radio { Broadcast, condition_count, cost }
+import ./save_format { decode }
+import ./sent_list { SentList, undoes_to }
 
 pub data SavedLevel {
-  plan: List<Broadcast>,
-  ends: List<End> = [],         // as in Attempt, so that undo works the same after coming back
+  sent: SentList,
   plan_changed: Moment,         // settles which of two windows' plans is kept
   best_plan: List<Broadcast>?,  // the broadcasts and not their score, so that it can be checked
   hints_taken: Size,
@@ -14,43 +14,30 @@ pub data SavedLevel {
 
 pub data Save { seed: Int, level_index: Size, levels: List<SavedLevel> }
 
-pub Save is Json { is_saved = true }
-pub SavedLevel is Json { omits_defaults = true }
-
 // A seed that hasn't been played.
 pub fn Save.blank(seed: Int, level_count: Size) -> Save {
-  claim every saved in result.levels { saved.plan.is_empty() and saved.best_plan is none }
+  claim every saved in result.levels { saved.sent.is_empty() and saved.best_plan is none }
 
-  unplayed = SavedLevel { plan: [], plan_changed: Moment.epoch(), best_plan: none, hints_taken: 0 }
+  unplayed = SavedLevel {
+    sent: SentList.new(),
+    plan_changed: Moment.epoch(),
+    best_plan: none,
+    hints_taken: 0,
+  }
+
   Save { seed, level_index: 0, levels: List.filled(level_count, unplayed) }
-}
-
-pub fn Save.encode(self) -> Text { json.encode(self) }
-
-pub proof fn reads_back(save: Save, levels: [Level]) {
-  require is_sound(save, levels)
-  claim Save.decode(save.encode(), save.seed, levels) == save
-}
-
-// Returns none if the save is damaged.
-pub fn Save.decode(contents: [u8], seed: Int, levels: [Level]) -> Save? {
-  claim if result is some(save) { save.seed == seed and is_sound(save, levels) }
-
-  save = json.decode_saved<Save>(contents) catch _ { return none }
-  if save.seed == seed and save.resume(levels) is not none { save } else { none }
 }
 
 pub spec fn is_sound(save: Save, levels: [Level]) -> Bool {
   save.levels.size == levels.size
     and save.level_index < levels.size
-    and every at, saved in save.levels { fits(levels[at], saved.plan, saved.ends, saved.best_plan) }
+    and every at, saved in save.levels { fits(levels[at], saved.sent.plan, saved.best_plan) }
 }
 
 // The save has exactly these levels' broadcasts, bests and hints.
 pub spec fn holds(save: Save, attempts: [Attempt]) -> Bool {
   save.levels.size == attempts.size and every at, attempt in attempts {
-    save.levels[at].plan == attempt.plan
-      and save.levels[at].ends == attempt.ends
+    save.levels[at].sent == attempt.sent
       and save.levels[at].best_plan == attempt.best_plan
       and save.levels[at].hints_taken == attempt.hints_taken
   }
@@ -66,9 +53,7 @@ pub fn Save.resume(self, levels: [Level]) -> List<Attempt>? {
   if @levels.size != levels.size or @level_index >= levels.size { return none }
   var attempts = List<Attempt>()
   for at, saved in @levels {
-    attempts.push(
-      try Attempt.resume(levels[at], saved.plan, saved.ends, saved.hints_taken, saved.best_plan)
-    )
+    attempts.push(try Attempt.resume(levels[at], saved.sent, saved.hints_taken, saved.best_plan))
   }
 
   attempts
@@ -79,7 +64,7 @@ pub fn Save.resume(self, levels: [Level]) -> List<Attempt>? {
 pub fn Save.merge_into(self, contents: [u8]?, levels: [Level], overrules: Bool) -> Save? {
   require @levels.size == levels.size
   claim if contents is some(saved) {
-    match Save.decode(saved, @seed, levels) {
+    match decode(saved, @seed, levels) {
       some(was) => result is some(merged)
         and loses_nothing(was, merged)
         and if overrules { has_changes_of(self, was, merged) }
@@ -95,7 +80,7 @@ pub fn Save.merge_into(self, contents: [u8]?, levels: [Level], overrules: Bool) 
   claim if is_sound(self, levels) and result is some(merged) { is_sound(merged, levels) }
 
   saved = contents else return Save.blank(@seed, levels.size).merge(self)
-  was = try Save.decode(saved, @seed, levels)
+  was = try decode(saved, @seed, levels)
   was.merge(if overrules { @dated_after(was) } else { self })
 }
 
@@ -107,9 +92,7 @@ spec fn has_changes_of(mine: Save, before: Save, after: Save) -> Bool {
   every at, my in mine.levels {
     kept = if my.is_dated() { my } else { before.levels[at] }
     is_end_of_time = before.levels[at].plan_changed + 1us == before.levels[at].plan_changed
-    if kept.is_dated() and not is_end_of_time {
-      after.levels[at].plan == kept.plan and after.levels[at].ends == kept.ends
-    }
+    if kept.is_dated() and not is_end_of_time { after.levels[at].sent == kept.sent }
   }
 }
 
@@ -153,8 +136,7 @@ fn SavedLevel.merge(self, mine: SavedLevel) -> SavedLevel {
 
   var merged = copy self
   if mine.plan_changed > @plan_changed {
-    merged.plan = mine.plan
-    merged.ends = mine.ends
+    merged.sent = mine.sent
     merged.plan_changed = mine.plan_changed
   }
 
@@ -174,8 +156,7 @@ fn SavedLevel.beats(self, other: SavedLevel) -> Bool {
 // It has the lower best, the higher count of hints, and the broadcasts that were changed last.
 pub spec fn is_merged(saved: SavedLevel, mine: SavedLevel, merged: SavedLevel) -> Bool {
   latest = if mine.plan_changed > saved.plan_changed { mine } else { saved }
-  merged.plan == latest.plan
-    and merged.ends == latest.ends
+  merged.sent == latest.sent
     and merged.plan_changed == latest.plan_changed
     and (merged.best_plan == saved.best_plan or merged.best_plan == mine.best_plan)
     and is_as_good(merged.best_plan, saved.best_plan)
@@ -194,20 +175,10 @@ pub fn Save.lacks_progress(self, mine: Save) -> Bool {
 
   for at, saved in @levels {
     merged = saved.merge(mine.levels[at])
-    if merged.beats(saved) or not saved.has_sent(merged.plan) { return true }
+    if merged.beats(saved) or not saved.sent.has_sent(merged.sent.plan) { return true }
   }
 
   false
-}
-
-// Whether these are its broadcasts, or would be after some undos.
-fn SavedLevel.has_sent(self, plan: [Broadcast]) -> Bool {
-  claim result == undoes_to(@plan, @ends, plan)
-
-  if plan.size > @plan.size { return false }
-  above = @ends.last_items(@plan.size - plan.size).count(end => end is :top)
-  proof undos_leave(@plan, @ends, plan)
-  @plan[above..above + plan.size] == plan
 }
 
 // It has a best that's as good as each of mine, and all of my broadcasts in each level where nobody
@@ -216,32 +187,7 @@ pub spec fn has_progress_of(save: Save, mine: Save) -> Bool {
   save.levels.size == mine.levels.size and every at, saved in save.levels {
     is_as_good(saved.best_plan, mine.levels[at].best_plan)
       and (saved.plan_changed >= mine.levels[at].plan_changed
-        or undoes_to(saved.plan, saved.ends, mine.levels[at].plan))
-  }
-}
-
-spec fn undoes_to(plan: [Broadcast], ends: [End], earlier: [Broadcast]) -> Bool {
-  // So no broadcast of the earlier plan is missing.
-  claim if result {
-    every broadcast in earlier { plan.has(broadcast) }
-  }
-
-  if plan.size <= earlier.size { return plan == earlier }
-  rest = if latest_end(ends) is :top { plan[1..] } else { plan[..plan.size - 1] }
-  undoes_to(rest, ends[..max(ends.size - 1, 0)], earlier)
-}
-
-// Undos take one broadcast off the top for each that was sent there, and the rest off the bottom.
-proof fn undos_leave(plan: [Broadcast], ends: [End], earlier: [Broadcast]) {
-  require earlier.size <= plan.size
-
-  spec undone = ends[max(ends.size - (plan.size - earlier.size), 0)..]
-  spec above = undone.count(end => end is :top)
-  claim undoes_to(plan, ends, earlier) == (plan[above..above + earlier.size] == earlier)
-
-  if earlier.size < plan.size {
-    rest = if latest_end(ends) is :top { plan[1..] } else { plan[..plan.size - 1] }
-    undos_leave(rest, ends[..max(ends.size - 1, 0)], earlier)
+        or undoes_to(saved.sent.plan, saved.sent.ends, mine.levels[at].sent.plan))
   }
 }
 
@@ -252,15 +198,11 @@ pub fn Save.is_of(self, attempts: [Attempt], level_index: Size) -> Bool {
 
   for at, attempt in attempts {
     saved = @levels[at]
-    if not saved.has_plan_of(attempt) or saved.best_plan != attempt.best_plan { return false }
+    if saved.sent != attempt.sent or saved.best_plan != attempt.best_plan { return false }
     if saved.hints_taken != attempt.hints_taken { return false }
   }
 
   @level_index == level_index
-}
-
-fn SavedLevel.has_plan_of(self, attempt: Attempt) -> Bool {
-  @plan == attempt.plan and @ends == attempt.ends
 }
 
 // Brings a window's own copy up to date with its game. A plan that has changed is dated after the
@@ -271,9 +213,7 @@ pub fn Save.record(edit self, attempts: [Attempt], level_index: Size, now: Momen
 
   // So merely visiting a level replaces no other window's broadcasts.
   claim every at, was in old @levels {
-    if was.plan == attempts[at].plan and was.ends == attempts[at].ends {
-      @levels[at].plan_changed == was.plan_changed
-    }
+    if was.sent == attempts[at].sent { @levels[at].plan_changed == was.plan_changed }
   }
 
   @level_index = level_index
@@ -281,9 +221,8 @@ pub fn Save.record(edit self, attempts: [Attempt], level_index: Size, now: Momen
     (attempt, was) = (attempts[at], @levels[at])
     next = max(now, max(was.plan_changed, on_disk.levels[at].plan_changed) + 1us)
     SavedLevel {
-      plan: attempt.plan,
-      ends: attempt.ends,
-      plan_changed: if was.has_plan_of(attempt) { was.plan_changed } else { next },
+      sent: attempt.sent,
+      plan_changed: if was.sent == attempt.sent { was.plan_changed } else { next },
       best_plan: attempt.best_plan,
       hints_taken: attempt.hints_taken,
     }

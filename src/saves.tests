@@ -1,4 +1,8 @@
-import ./helpers/samples { has, lacks, recall, recall_level, sample_levels, send_back }
+import ./helpers/samples {
+  has, lacks, recall, recall_level, sample_levels, send_back, sent_in_order,
+}
+import ./radio { End }
+import ./save_format { encode }
 
 // The first level is won and restarted, and the second has a broadcast of each kind out.
 const sample_text = `{"seed":-7,"level_index":1,"levels":[`
@@ -10,7 +14,7 @@ const sample_text = `{"seed":-7,"level_index":1,"levels":[`
   + `"filter":[{"feature":{"drive":"legs"},"is_wanted":true}]}],`
   + `"plan_changed":"2027-01-09T10:05:00.000Z","hints_taken":0}]}`
 
-fn decode_sample(contents: [u8]) -> Save? { Save.decode(contents, -7, sample_levels()) }
+fn decode_sample(contents: [u8]) -> Save? { decode(contents, -7, sample_levels()) }
 
 fn sample_save() -> Save {
   decode_sample(sample_text) else panic("the sample is damaged")
@@ -19,15 +23,15 @@ fn sample_save() -> Save {
 test "a save gives back each level's broadcasts, best and hints" {
   save = sample_save()
   some([first, second]) = save.resume(sample_levels()) else panic("it doesn't fit")
-  expect first.plan.is_empty() and first.best() == 3 and first.hints_taken == 2
-  expect second.plan == [recall([]), send_back([has(:drive(:legs))])] and second.best() is none
-  expect save.level_index == 1 and save.encode() == sample_text
+  expect first.sent.is_empty() and first.best() == 3 and first.hints_taken == 2
+  expect second.sent.plan == [recall([]), send_back([has(:drive(:legs))])] and second.best() is none
+  expect save.level_index == 1 and encode(save) == sample_text
 }
 
 test "any broadcasts and hints read back" (plan: List<Broadcast>, hints_taken: Size) {
   var save = Save.blank(-7, 2)
-  save.levels[1] = SavedLevel { ..save.levels[1], plan, hints_taken }
-  expect decode_sample(save.encode()) == save
+  save.levels[1] = SavedLevel { ..save.levels[1], sent: sent_in_order(plan), hints_taken }
+  expect decode_sample(encode(save)) == save
 }
 
 test "undo takes the bottom broadcast from a save that has no ends, as older ones don't" {
@@ -42,7 +46,7 @@ test "undo goes back in the same order after a save" (sends: List<(Broadcast, En
 
   var save = Save.blank(-7, 2)
   save.record(attempts, 1, Moment.from_seconds(1), Save.blank(-7, 2))
-  read_back = decode_sample(save.encode()) else panic("it's damaged")
+  read_back = decode_sample(encode(save)) else panic("it's damaged")
   var resumed = read_back.resume(sample_levels()) else panic("it doesn't fit")
   for _, (broadcast, _) in reverse sends { expect resumed[1].undo() == broadcast }
 }
@@ -55,19 +59,25 @@ test "a save that doesn't fit its levels is damaged" {
   // These gather just the faulty robots, but the first level doesn't allow sending back.
   sends_back = recall_level().solution + [send_back([has(:color(:blue))])]
   var save = sample_save()
-  match each(0..9) {
+  match each(0..8) {
     0 => save.levels[0].best_plan = [recall([has(:color(:yellow)), lacks(:aisle(4))])]
     1 => save.levels[1].best_plan = List<Broadcast>()
     2 => save.levels[0].best_plan = sends_back
-    3 => save.levels[0].plan = sends_back
+    3 => save.levels[0].sent = sent_in_order(sends_back)
     4 => save.level_index = 2
     5 => save.levels.push(save.levels[1])
     6 => save = Save.blank(-7, 1)
-    7 => save.levels[1].ends = [:top, :bottom, :top]
     else => save.seed = 7
   }
 
-  expect decode_sample(save.encode()) is none
+  expect decode_sample(encode(save)) is none
+}
+
+test "a save that has more ends than broadcasts is damaged" {
+  (ends, is_damaged) = each((`"top","bottom"`, false), (`"top","bottom","top"`, true))
+  date = `"plan_changed":"2027-01-09T10:05`
+  contents = sample_text.replace(date, `"ends":[` + ends + "]," + date)
+  expect (decode_sample(contents) is none) == is_damaged
 }
 
 test "whichever byte of a save changes, any best that it still has wins its level" {
@@ -105,16 +115,16 @@ test "two windows keep the lower best, the most hints and the last broadcasts, b
   second.attempt.send(long)
   second.save(each(-5, 0, 99, 100, 101), edit on_disk)
   expect on_disk.levels[0] is SavedLevel { hints_taken: 1, .. }
-  expect on_disk.levels[0].plan == [long] and on_disk.levels[0].best_plan == [short]
+  expect on_disk.levels[0].sent.plan == [long] and on_disk.levels[0].best_plan == [short]
 
   // A hint isn't a change of broadcasts.
   first.attempt.take_hint()
   first.save(200, edit on_disk)
-  expect on_disk.levels[0].plan == [long] and on_disk.levels[0].hints_taken == 2
+  expect on_disk.levels[0].sent.plan == [long] and on_disk.levels[0].hints_taken == 2
 
   first.attempt.restart()
   first.save(each(0, 300), edit on_disk)
-  expect on_disk.levels[0].plan.is_empty() and on_disk.levels[0].best_plan == [short]
+  expect on_disk.levels[0].sent.plan.is_empty() and on_disk.levels[0].best_plan == [short]
 }
 
 test "a change that's saved late doesn't replace one that was made after it" {
@@ -124,7 +134,7 @@ test "a change that's saved late doesn't replace one that was made after it" {
   second.attempt.send(recall([]))
   second.save(200, edit on_disk)
   first.save(300, edit on_disk)
-  expect on_disk.levels[0].plan == [recall([])]
+  expect on_disk.levels[0].sent.plan == [recall([])]
   expect on_disk.levels[0].best_plan == recall_level().solution
 }
 
@@ -134,10 +144,10 @@ test "the broadcasts that were changed last keep their own order of undoing" {
   first.attempt.send(blue)
   first.attempt.send(red, :top)
   first.save(100, edit on_disk)
-  expect on_disk.levels[0].plan == [red, blue] and on_disk.levels[0].ends == [:top]
+  expect on_disk.levels[0].sent.plan == [red, blue] and on_disk.levels[0].sent.ends == [:top]
 
   for broadcast in [red, blue] { second.attempt.send(broadcast) }
   second.save(200, edit on_disk)
   first.save(300, edit on_disk)
-  expect on_disk.levels[0].plan == [red, blue] and on_disk.levels[0].ends.is_empty()
+  expect on_disk.levels[0].sent.plan == [red, blue] and on_disk.levels[0].sent.ends.is_empty()
 }

@@ -14,10 +14,10 @@ pub fn show(attempt: Attempt) {
   ui.panel("Radio", width: :fill, padding: (1, 0), () => {
     tally(attempt)
     ui.separator()
-    if attempt.plan.is_empty() { ui.label("No broadcasts yet.", style: Style { dim: true }) }
-    ui.scroll_list("plan", attempt.plan.size, follows_end: true, takes_focus: false, at => {
-      sent = attempt.plan[at]
-      broadcast_line(at, sent.order, filter_text(sent.filter))
+    if attempt.sent.is_empty() { ui.label("No broadcasts yet.", style: Style { dim: true }) }
+    plan = attempt.sent.plan
+    ui.scroll_list("plan", plan.size, follows_end: true, takes_focus: false, at => {
+      broadcast_line(at, plan[at].order, filter_text(plan[at].filter))
     })
 
     if ui.is_pressed(:up) { ui.scroll_by("plan", -1) }
@@ -29,11 +29,17 @@ pub fn show(attempt: Attempt) {
 // Shows the end of the list where a broadcast has just been sent or taken back. A list that comes
 // back whole shows the broadcast that was sent last.
 fn scroll_to_change(attempt: Attempt) {
-  has_top_changed = ui.has_changed("sent to the top", "{attempt.ends.count(end => end is :top)}")
-  is_whole_list_new = ui.has_changed("is empty", "{attempt.plan.is_empty()}")
-  is_at_top = if is_whole_list_new { attempt.ends.last() is some(:top) } else { has_top_changed }
-  if ui.has_changed("count", "{attempt.plan.size}") and not attempt.plan.is_empty() {
-    ui.scroll_to("plan", if is_at_top { 0 } else { attempt.plan.size - 1 })
+  has_top_changed =
+    ui.has_changed("sent to the top", "{attempt.sent.ends.count(end => end is :top)}")
+  is_whole_list_new = ui.has_changed("is empty", "{attempt.sent.is_empty()}")
+  is_at_top = if is_whole_list_new {
+    attempt.sent.ends.last() is some(:top)
+  } else {
+    has_top_changed
+  }
+
+  if ui.has_changed("count", "{attempt.sent.plan.size}") and not attempt.sent.is_empty() {
+    ui.scroll_to("plan", if is_at_top { 0 } else { attempt.sent.plan.size - 1 })
   }
 }
 

@@ -2,11 +2,19 @@
 import ../levels { Level }
 import ../radio { Broadcast, Condition }
 import ../robots { Feature, Robot }
+import ../sent_list { SentList }
 
 pub fn has(feature: Feature) -> Condition { Condition { feature } }
 pub fn lacks(feature: Feature) -> Condition { Condition { feature, is_wanted: false } }
 pub fn recall(filter: [Condition]) -> Broadcast { Broadcast { order: :recall, filter } }
 pub fn send_back(filter: [Condition]) -> Broadcast { Broadcast { order: :send_back, filter } }
+
+// The list that sending these to the bottom, one after another, leaves.
+pub fn sent_in_order(plan: [Broadcast]) -> SentList {
+  var sent = SentList.new()
+  for broadcast in plan { sent.add(broadcast, :bottom) }
+  sent
+}
 
 pub const crew: List<Robot> = [
   Robot { color: :yellow, aisle: 1, load: :crate, drive: :wheels },

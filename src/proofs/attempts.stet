@@ -7,5 +7,5 @@ pub fn undo_reverses_send(before: Attempt, broadcast: Broadcast, end: End) -> Bo
 
   var after = copy before
   after.send(broadcast, end)
-  after.undo() == broadcast and after.plan == before.plan and after.ends == before.ends
+  after.undo() == broadcast and after.sent == before.sent
 }
