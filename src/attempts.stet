@@ -14,8 +14,9 @@ pub type Attempt {
   pub readonly sent: SentList = SentList.new(),
   pub readonly hints_taken: Size = 0,
   pub readonly best_plan: List<Broadcast>? = none,
-  // the last list that a restart cleared, which isn't saved
-  pub readonly cleared: SentList? = none,
+  // These two aren't saved.
+  pub readonly cleared: SentList? = none,   // the last list that a restart cleared
+  pub readonly changed_end: End = :bottom,  // where the list last changed, for the radio to show
 }
   claim if @cleared is some(list) { is_allowed(list.plan, @level.allows_send_back) }
   // A best score always comes from broadcasts that won.
@@ -126,6 +127,7 @@ pub fn Attempt.send(edit self, broadcast: Broadcast, end: End = :bottom) {
   if broadcast.order is :send_back and not @level.allows_send_back { fail SendBackLocked {} }
   proof top_yields(broadcast, @sent.plan)
   @sent.add(broadcast, end)
+  @changed_end = end
   if @is_won() and not (@best() is some(best) and best <= @score()) { @best_plan = @sent.plan }
 }
 
@@ -135,6 +137,7 @@ pub fn Attempt.undo(edit self) -> Broadcast? {
     == if result is some(last) { joined(@sent.plan, last, latest_end(old @sent.ends)) } else { [] }
   claim @best_plan == old @best_plan
 
+  @changed_end = @sent.next_to_undo()
   @sent.undo()
 }
 
@@ -158,6 +161,7 @@ pub fn Attempt.bring_back(edit self) -> Bool {
 
   if not @sent.is_empty() { return false }
   @sent = @cleared.take() else return false
+  @changed_end = @sent.next_to_undo()
   true
 }
 

@@ -26,20 +26,11 @@ pub fn show(attempt: Attempt) {
   })
 }
 
-// Shows the end of the list where a broadcast has just been sent or taken back. A list that comes
-// back whole shows the broadcast that was sent last.
+// Every change of the list changes its size, so this scrolls once, and the arrows work afterward.
 fn scroll_to_change(attempt: Attempt) {
-  has_top_changed =
-    ui.has_changed("sent to the top", "{attempt.sent.ends.count(end => end is :top)}")
-  is_whole_list_new = ui.has_changed("is empty", "{attempt.sent.is_empty()}")
-  is_at_top = if is_whole_list_new {
-    attempt.sent.ends.last() is some(:top)
-  } else {
-    has_top_changed
-  }
-
-  if ui.has_changed("count", "{attempt.sent.plan.size}") and not attempt.sent.is_empty() {
-    ui.scroll_to("plan", if is_at_top { 0 } else { attempt.sent.plan.size - 1 })
+  size = attempt.sent.plan.size
+  if ui.has_changed("size", "{size}") and size > 0 {
+    ui.scroll_to("plan", if attempt.changed_end is :top { 0 } else { size - 1 })
   }
 }
 
