@@ -1,8 +1,10 @@
 // Keeps one window's game saved, and knows when it isn't.
 import ./attempts { Attempt }
 import ./levels { Level }
+import ./merging { dated_after, loses_nothing, merge, record }
+import ./progress { has_progress_of, lacks_progress }
 import ./save_folder { Found }
-import ./saves { Save, has_progress_of, holds, loses_nothing }
+import ./saves { Save, holds }
 
 pub type Autosave {
   mine: Save,     // this window's game, as of the last try
@@ -36,10 +38,10 @@ pub fn Autosave.save(edit self, attempts: [Attempt], level_index: Size) {
 
   levels = attempts.map(attempt => attempt.level)
   @look_at_disk(levels)
-  @mine.record(attempts, level_index, Clock.now(), @on_disk)
+  record(edit @mine, attempts, level_index, Clock.now(), @on_disk)
 
   // So that q knows what's missing from a save that can be read, but not written.
-  if not @has_reached_save { @mine = @mine.dated_after(@on_disk) }
+  if not @has_reached_save { @mine = dated_after(@mine, @on_disk) }
 
   @failure = none
   {
@@ -65,11 +67,11 @@ pub fn Autosave.save_before_quitting(edit self, attempts: [Attempt], level_index
   is_saved = @failure is none
     and not @is_out_of_reach
     and @mine.is_of(attempts, level_index)
-    and @on_disk.merge(@mine).levels == @on_disk.levels
+    and merge(@on_disk, @mine).levels == @on_disk.levels
   if not is_saved { @save(attempts, level_index) }
 }
 
-pub fn Autosave.has_unsaved_progress(self) -> Bool { @on_disk.lacks_progress(@mine) }
+pub fn Autosave.has_unsaved_progress(self) -> Bool { lacks_progress(@on_disk, @mine) }
 
 // The last try was to save these levels' broadcasts, bests and hints.
 pub spec fn has_tried(autosave: Autosave, attempts: [Attempt]) -> Bool {

@@ -4,6 +4,7 @@ import io
 import json
 import settings
 import ./levels { Level }
+import ./merging { merge_into }
 import ./save_format { decode, encode }
 import ./saves { Save }
 
@@ -56,7 +57,8 @@ pub fn save(mine: Save, levels: [Level], overrules: Bool) -> Save {
 
   var merged = copy mine
   io.update(file, wait: longest_wait, contents => {
-    merged = mine.merge_into(contents, levels, overrules) else fail Damaged { file: file.display() }
+    merged = merge_into(contents, mine, levels, overrules)
+      else fail Damaged { file: file.display() }
     encode(merged).into_bytes()
   })
 

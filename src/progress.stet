@@ -1,0 +1,28 @@
+// What q would lose. A broadcast or a best is progress. A hint, the level that the player is on and
+// the taking back of broadcasts aren't.
+import ./merging { beats, is_as_good, merge_level }
+import ./saves { Save }
+import ./sent_list { undoes_to }
+
+// Whether merging a window's game into the save would add a broadcast or a better best.
+pub fn lacks_progress(save: Save, mine: Save) -> Bool {
+  require mine.levels.size == save.levels.size
+  claim result == not has_progress_of(save, mine)
+
+  for at, saved in save.levels {
+    merged = merge_level(saved, mine.levels[at])
+    if beats(merged, saved) or not saved.sent.has_sent(merged.sent.plan) { return true }
+  }
+
+  false
+}
+
+// The save has a best that's as good as each of mine, and all of my broadcasts in each level where
+// nobody has changed them since.
+pub spec fn has_progress_of(save: Save, mine: Save) -> Bool {
+  save.levels.size == mine.levels.size and every at, saved in save.levels {
+    is_as_good(saved.best_plan, mine.levels[at].best_plan)
+      and (saved.plan_changed >= mine.levels[at].plan_changed
+        or undoes_to(saved.sent.plan, saved.sent.ends, mine.levels[at].sent.plan))
+  }
+}
