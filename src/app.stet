@@ -5,9 +5,10 @@ import ./attempts { Attempt, keeps_best }
 import ./autosave { Autosave, has_saved }
 import ./hints { hints_for }
 import ./levels { Level }
+import ./progress { has_no_progress, has_progress }
 import ./radio { Broadcast, Condition, End, cost }
 import ./robots { Feature }
-import ./saves { Save, holds, is_sound }
+import ./saves { holds, is_sound }
 import ./sent_list { joined, latest_end }
 
 pub type Dialog = help | scores
@@ -59,11 +60,8 @@ pub spec fn loses_no_score(before: [Attempt], after: [Attempt]) -> Bool {
 }
 
 pub spec fn has_nothing_to_lose(app: App) -> Bool {
-  if app.autosave is some(autosave) and not autosave.is_out_of_reach {
-    return has_saved(autosave, app.attempts)
-  }
-
-  every attempt in app.attempts { attempt.sent.is_empty() and attempt.best_plan is none }
+  autosave = app.autosave else return has_no_progress(app.attempts)
+  has_saved(autosave, app.attempts)
 }
 
 // Everything is the same, apart from how it's saved and whether the player is asked about quitting.
@@ -85,16 +83,22 @@ pub fn App.new(seed: Int, levels: [Level], level_index: Size = 0) -> App {
   App { seed, attempts: levels.map(level => Attempt.new(level)), level_index }
 }
 
-// Picks a game up from its save, or a blank if none was found, and keeps it saved from then on.
-pub fn App.resume(save: Save, levels: [Level], level_index: Size, was_found: Bool) -> App {
-  proved require is_sound(save, levels)
+// Opens a seed's game, at this level or else where it was left. Fails if its save is damaged.
+pub fn App.open(seed: Int, levels: [Level], level_index: Size? = none) -> App {
+  autosave = Autosave.open(seed, levels)
+  App.resume(autosave, levels, level_index else autosave.mine.level_index)
+}
+
+// Picks a game up from what was opened, and keeps it saved from then on.
+fn App.resume(autosave: Autosave, levels: [Level], level_index: Size) -> App {
+  proved require is_sound(autosave.mine, levels)
   require level_index < levels.size
-  claim result.seed == save.seed and result.level_index == level_index
-  claim holds(save, result.attempts) and result.autosave is not none
+  claim result.seed == autosave.mine.seed and result.level_index == level_index
+  claim holds(autosave.mine, result.attempts) and result.autosave is not none
   claim every at, attempt in result.attempts { attempt.level == levels[at] }
 
-  attempts = save.resume(levels) else panic("the save fits its levels")
-  App { seed: save.seed, attempts, level_index, autosave: Autosave.new(save, was_found) }
+  attempts = autosave.mine.resume(levels) else panic("the save fits its levels")
+  App { seed: autosave.mine.seed, attempts, level_index, autosave }
 }
 
 pub fn App.save(edit self) {
@@ -207,11 +211,8 @@ pub fn App.is_finished(self) -> Bool { @attempt().is_won() and @draft == Broadca
 
 // Whether quitting would lose a broadcast or a score.
 pub fn App.has_unsaved_progress(self) -> Bool {
-  if @autosave is some(autosave) and not autosave.is_out_of_reach {
-    return autosave.has_unsaved_progress()
-  }
-
-  @attempts.any(attempt => attempt.best() is not none or not attempt.sent.is_empty())
+  autosave = @autosave else return has_progress(@attempts)
+  autosave.has_unsaved_progress(@attempts)
 }
 
 // Goes on from a level that's won. The scores come after the last one.

@@ -1,23 +1,50 @@
 // Keeps one window's game saved, and knows when it isn't.
+//
+// A window's state has two parts, and any of the four pairs can occur.
+//
+// Its `footing` decides what saving does.
+//   blind         It found no save to open, and hasn't written one yet, so its dates can't be
+//                 compared with a save's. Each list that it has changed replaces the saved one.
+//   in_step       It has opened or written its save, and stays in step from then on. In each level,
+//                 the list with the later date is kept.
+//
+// Its `disk` is what it found when it last looked or wrote, and decides what q does.
+//   in_reach      q saves, unless the file has everything and there's no warning. It asks if the
+//                 file then still lacks a broadcast or a best.
+//   out_of_reach  The folder may be gone for good, so nothing counts as saved. q tries to save, and
+//                 if the folder is still out of reach, asks about any broadcast or best.
+//
+// Under --no-save there's no Autosave. Nothing is written, and q asks about any broadcast or best.
 import ./attempts { Attempt }
 import ./levels { Level }
-import ./merging { dated_after, loses_nothing, merge, record }
-import ./progress { has_progress_of, lacks_progress }
+import ./merging { Footing, dated_after, loses_nothing, merge, record }
+import ./progress { has_no_progress, has_progress, has_progress_of, lacks_progress }
 import ./save_folder { Found }
-import ./saves { Save, holds }
+import ./saves { Save, holds, is_sound }
+
+type DiskState =
+  | in_reach(Save)              // what the file holds, or a blank if it's gone or damaged
+  | out_of_reach(List<Moment>)  // the dates that its lists last had, for changes to come after
 
 pub type Autosave {
-  mine: Save,     // this window's game, as of the last try
-  on_disk: Save,  // what the file held when it was last seen, or a blank if it's gone or damaged
-  // Until the window has read or written its save, its dates can't be compared with those in it.
-  has_reached_save: Bool,
-  // The folder may be gone for good, so on_disk then only serves to date changes.
-  pub readonly is_out_of_reach: Bool = false,
-  pub readonly failure: Text? = none,  // why the last try didn't work
+  pub readonly mine: Save,  // this window's game, as of the last try
+  footing: Footing,
+  disk: DiskState,
+  pub readonly failure: Text? = none,  // why the last try didn't work, which shows the warning
 }
 
-pub fn Autosave.new(opened: Save, was_found: Bool) -> Autosave {
-  Autosave { mine: opened, on_disk: opened, has_reached_save: was_found }
+// Opens a seed's save, or a blank if there's none to be found. Fails if it's damaged.
+pub fn Autosave.open(seed: Int, levels: [Level]) -> Autosave {
+  require not levels.is_empty()
+  claim if succeeds { result.mine.seed == seed and is_sound(result.mine, levels) }
+
+  blank = Save.blank(seed, levels.size)
+  match save_folder.find(seed, levels) {
+    :save(save) => Autosave { mine: save, footing: :in_step, disk: :in_reach(save) }
+    :no_save => Autosave { mine: blank, footing: :blind, disk: :in_reach(blank) }
+    :no_folder => Autosave { mine: blank, footing: :blind, disk: :out_of_reach(blank.dates()) }
+    :damaged(damaged) => fail damaged
+  }
 }
 
 pub fn Autosave.save_if_changed(edit self, attempts: [Attempt], level_index: Size) {
@@ -38,15 +65,18 @@ pub fn Autosave.save(edit self, attempts: [Attempt], level_index: Size) {
 
   levels = attempts.map(attempt => attempt.level)
   @look_at_disk(levels)
-  record(edit @mine, attempts, level_index, Clock.now(), @on_disk)
+  saved_dates = @disk.dates()
+  record(edit @mine, attempts, level_index, Clock.now(), saved_dates)
 
-  // So that q knows what's missing from a save that can be read, but not written.
-  if not @has_reached_save { @mine = dated_after(@mine, @on_disk) }
+  // A blind window's lists are dated after the saved ones twice. This one is for q, which has to
+  // know what's missing from a file that can be read but not written. `merge_into` does it again
+  // under the file's lock, since the file may have changed or come within reach after that look.
+  if @footing is :blind { @mine = dated_after(@mine, saved_dates) }
 
   @failure = none
   {
-    @on_disk = save_folder.save(@mine, levels, overrules: not @has_reached_save)
-    (@has_reached_save, @is_out_of_reach) = (true, false)
+    @disk = :in_reach(save_folder.save(@mine, levels, @footing))
+    @footing = :in_step
     save_folder.make_latest(@mine.seed)
   } catch e {
     @failure = "{e}"
@@ -65,22 +95,47 @@ pub fn Autosave.save_before_quitting(edit self, attempts: [Attempt], level_index
 
   @look_at_disk(attempts.map(attempt => attempt.level))
   is_saved = @failure is none
-    and not @is_out_of_reach
     and @mine.is_of(attempts, level_index)
-    and merge(@on_disk, @mine).levels == @on_disk.levels
+    and @disk is :in_reach(saved)
+    and merge(saved, @mine).levels == saved.levels
   if not is_saved { @save(attempts, level_index) }
 }
 
-pub fn Autosave.has_unsaved_progress(self) -> Bool { lacks_progress(@on_disk, @mine) }
+// Whether q has to ask, once it has tried to save.
+pub fn Autosave.has_unsaved_progress(self, attempts: [Attempt]) -> Bool {
+  match @disk {
+    :in_reach(saved) => lacks_progress(saved, @mine)
+    :out_of_reach(_) => has_progress(attempts)
+  }
+}
+
+fn Autosave.look_at_disk(edit self, levels: [Level]) {
+  @disk = match save_folder.find(@mine.seed, levels) {
+    :save(save) => :in_reach(save)
+    :no_save | :damaged(_) => :in_reach(Save.blank(@mine.seed, levels.size))
+    :no_folder => :out_of_reach(@disk.dates())
+  }
+}
+
+fn DiskState.dates(self) -> List<Moment> {
+  match self {
+    :in_reach(saved) => saved.dates()
+    :out_of_reach(dates) => dates
+  }
+}
 
 // The last try was to save these levels' broadcasts, bests and hints.
 pub spec fn has_tried(autosave: Autosave, attempts: [Attempt]) -> Bool {
   holds(autosave.mine, attempts)
 }
 
-// The file had these levels' broadcasts and bests when it was last seen.
+// The file had these levels' broadcasts and bests when it was last seen. If it's out of reach,
+// there are none.
 pub spec fn has_saved(autosave: Autosave, attempts: [Attempt]) -> Bool {
-  has_tried(autosave, attempts) and has_progress_of(autosave.on_disk, autosave.mine)
+  match autosave.disk {
+    :in_reach(saved) => has_tried(autosave, attempts) and has_progress_of(saved, autosave.mine)
+    :out_of_reach(_) => has_no_progress(attempts)
+  }
 }
 
 spec fn has_everything(found: Found, mine: Save) -> Bool {
@@ -88,15 +143,5 @@ spec fn has_everything(found: Found, mine: Save) -> Bool {
     :save(save) => loses_nothing(mine, save)
     :no_save | :damaged(_) => loses_nothing(mine, Save.blank(mine.seed, mine.levels.size))
     :no_folder => false
-  }
-}
-
-fn Autosave.look_at_disk(edit self, levels: [Level]) {
-  found = save_folder.find(@mine.seed, levels)
-  @is_out_of_reach = found is :no_folder
-  match found {
-    :save(save) => @on_disk = save
-    :no_save | :damaged(_) => @on_disk = Save.blank(@mine.seed, levels.size)
-    :no_folder => {}
   }
 }

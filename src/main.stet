@@ -14,7 +14,6 @@ import ./campaign { recipes }
 import ./generator { generate_levels }
 import ./listing
 import ./save_folder
-import ./saves { Save }
 import ./view
 
 // Only an update writes a file. It takes turns with other windows, and is all or nothing.
@@ -93,14 +92,7 @@ fn open_game(options: Options) -> App {
   levels = generate_levels(seed)
   level_index = options.level.map(number => number - 1)
   if options.no_save { return App.new(seed, levels, level_index else 0) }
-
-  (save, was_found) = match save_folder.find(seed, levels) {
-    :save(found) => (found, true)
-    :no_save | :no_folder => (Save.blank(seed, levels.size), false)
-    :damaged(damaged) => fail damaged
-  }
-
-  App.resume(save, levels, level_index else save.level_index, was_found)
+  App.open(seed, levels, level_index)
 }
 
 fn main() -> u8 {

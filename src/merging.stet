@@ -6,10 +6,19 @@ import ./radio { Broadcast, condition_count, cost }
 import ./save_format { decode }
 import ./saves { Save, SavedLevel, holds, is_sound }
 
+// Whether a window's dates can be compared with those in its save. autosave.stet says when.
+pub type Footing = blind | in_step
+
 // Brings a window's own copy up to date with its game. A plan that has changed is dated after the
 // one that's on the disk, even if the clock has been set back.
-pub fn record(edit mine: Save, attempts: [Attempt], level_index: Size, now: Moment, on_disk: Save) {
-  require attempts.size == mine.levels.size, on_disk.levels.size == mine.levels.size
+pub fn record(
+  edit mine: Save,
+  attempts: [Attempt],
+  level_index: Size,
+  now: Moment,
+  saved_dates: [Moment],
+) {
+  require attempts.size == mine.levels.size, saved_dates.size == mine.levels.size
   claim mine.seed == old mine.seed and mine.level_index == level_index and holds(mine, attempts)
 
   // So merely visiting a level replaces no other window's broadcasts.
@@ -20,7 +29,7 @@ pub fn record(edit mine: Save, attempts: [Attempt], level_index: Size, now: Mome
   mine.level_index = level_index
   mine.levels = List.filled_by(attempts.size, at => {
     (attempt, was) = (attempts[at], mine.levels[at])
-    next = max(now, max(was.plan_changed, on_disk.levels[at].plan_changed) + 1us)
+    next = max(now, max(was.plan_changed, saved_dates[at]) + 1us)
     SavedLevel {
       sent: attempt.sent,
       plan_changed: if was.sent == attempt.sent { was.plan_changed } else { next },
@@ -34,13 +43,13 @@ pub fn record(edit mine: Save, attempts: [Attempt], level_index: Size, now: Mome
 fn is_dated(level: SavedLevel) -> Bool { level.plan_changed > Moment.epoch() }
 
 // The same game, with each list that has been changed dated after the saved one.
-pub fn dated_after(mine: Save, saved: Save) -> Save {
-  require saved.levels.size == mine.levels.size
+pub fn dated_after(mine: Save, saved_dates: [Moment]) -> Save {
+  require saved_dates.size == mine.levels.size
 
   levels = List.filled_by(mine.levels.size, at => {
     var level = copy mine.levels[at]
     if is_dated(level) {
-      level.plan_changed = max(level.plan_changed, saved.levels[at].plan_changed + 1us)
+      level.plan_changed = max(level.plan_changed, saved_dates[at] + 1us)
     }
 
     level
@@ -50,14 +59,14 @@ pub fn dated_after(mine: Save, saved: Save) -> Save {
 }
 
 // What to write in place of a file's contents, which are none if there's no file yet. Returns none
-// if they're damaged. With `overrules`, each list that has been changed replaces the saved one.
-pub fn merge_into(contents: [u8]?, mine: Save, levels: [Level], overrules: Bool) -> Save? {
+// if they're damaged. Each list that a blind window has changed replaces the saved one.
+pub fn merge_into(contents: [u8]?, mine: Save, levels: [Level], footing: Footing) -> Save? {
   require mine.levels.size == levels.size
   claim if contents is some(saved) {
     match decode(saved, mine.seed, levels) {
       some(was) => result is some(merged)
         and loses_nothing(was, merged)
-        and if overrules { has_changes_of(mine, was, merged) }
+        and if footing is :blind { has_changes_of(mine, was, merged) }
       none => result is none
     }
   } else {
@@ -71,7 +80,7 @@ pub fn merge_into(contents: [u8]?, mine: Save, levels: [Level], overrules: Bool)
 
   saved = contents else return merge(Save.blank(mine.seed, levels.size), mine)
   was = try decode(saved, mine.seed, levels)
-  merge(was, if overrules { dated_after(mine, was) } else { mine })
+  merge(was, if footing is :blind { dated_after(mine, was.dates()) } else { mine })
 }
 
 // What the save becomes when a window saves its game over it.

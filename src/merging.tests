@@ -4,7 +4,7 @@ import ./helpers/samples { has, lacks, recall, recall_level }
 type Player { attempt: Attempt = Attempt.new(recall_level()), mine: Save = Save.blank(1, 1) }
 
 fn Player.record(edit self, second: Int, on_disk: Save) {
-  record(edit @mine, [@attempt], 0, Moment.from_seconds(second), on_disk)
+  record(edit @mine, [@attempt], 0, Moment.from_seconds(second), on_disk.dates())
   expect @mine.is_of([@attempt], 0)
 }
 

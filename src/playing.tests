@@ -13,7 +13,6 @@ import ./helpers/samples { sample_levels }
 import ./helpers/headless { render }
 import ./save_folder
 import ./save_format { decode, encode }
-import ./saves { Save }
 import ./words { filter_text, order_text }
 
 type Screen = List<List<Cell>>
@@ -390,15 +389,8 @@ with save_folder
 
 // Opens a window on the sample levels, as they're saved.
 fn resume_match(edit plain_save: PlainSave) -> Match {
-  levels = sample_levels()
-  (save, was_found) = match save_folder.find(42, levels) {
-    :save(found) => (found, true)
-    :no_save | :no_folder => (Save.blank(42, levels.size), false)
-    :damaged(_) => panic("the save can't be opened")
-  }
-
   var game = Match {
-    state: App.resume(save, levels, save.level_index, was_found),
+    state: App.open(42, sample_levels()),
     session: ui.Session.new((80, 24)),
     model: plain_save.open(),
   }

@@ -1,8 +1,16 @@
 // What q would lose. A broadcast or a best is progress. A hint, the level that the player is on and
 // the taking back of broadcasts aren't.
+import ./attempts { Attempt }
 import ./merging { beats, is_as_good, merge_level }
 import ./saves { Save }
 import ./sent_list { undoes_to }
+
+// Whether a game that isn't saved at all has anything to lose.
+pub fn has_progress(attempts: [Attempt]) -> Bool {
+  claim result == not has_no_progress(attempts)
+
+  attempts.any(attempt => attempt.best() is not none or not attempt.sent.is_empty())
+}
 
 // Whether merging a window's game into the save would add a broadcast or a better best.
 pub fn lacks_progress(save: Save, mine: Save) -> Bool {
@@ -15,6 +23,10 @@ pub fn lacks_progress(save: Save, mine: Save) -> Bool {
   }
 
   false
+}
+
+pub spec fn has_no_progress(attempts: [Attempt]) -> Bool {
+  every attempt in attempts { attempt.sent.is_empty() and attempt.best_plan is none }
 }
 
 // The save has a best that's as good as each of mine, and all of my broadcasts in each level where

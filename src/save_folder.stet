@@ -4,7 +4,7 @@ import io
 import json
 import settings
 import ./levels { Level }
-import ./merging { merge_into }
+import ./merging { Footing, merge_into }
 import ./save_format { decode, encode }
 import ./saves { Save }
 
@@ -49,7 +49,7 @@ pub fn find(seed: Int, levels: [Level]) -> Found {
 }
 
 // Merges a window's game into its seed's save, while other windows wait. Returns what's then saved.
-pub fn save(mine: Save, levels: [Level], overrules: Bool) -> Save {
+pub fn save(mine: Save, levels: [Level], footing: Footing) -> Save {
   claim if succeeds { io.update returned _ }
 
   file = file_for(mine.seed)
@@ -57,8 +57,7 @@ pub fn save(mine: Save, levels: [Level], overrules: Bool) -> Save {
 
   var merged = copy mine
   io.update(file, wait: longest_wait, contents => {
-    merged = merge_into(contents, mine, levels, overrules)
-      else fail Damaged { file: file.display() }
+    merged = merge_into(contents, mine, levels, footing) else fail Damaged { file: file.display() }
     encode(merged).into_bytes()
   })
 

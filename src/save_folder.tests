@@ -10,7 +10,7 @@ fn won() -> Save {
 
 fn find_sample() -> Found { find(1, [recall_level()]) }
 
-fn save_sample(mine: Save) -> Save { save(mine, [recall_level()], overrules: false) }
+fn save_sample(mine: Save) -> Save { save(mine, [recall_level()], :in_step) }
 
 test "a save is found again, and a later one keeps its best" {
   Env.vars["HOME"] = "home"  // XDG_STATE_HOME comes first.

@@ -45,7 +45,7 @@ test "undo goes back in the same order after a save" (sends: List<(Broadcast, En
   for (broadcast, end) in sends { attempts[1].send(broadcast, end) }
 
   var save = Save.blank(-7, 2)
-  record(edit save, attempts, 1, Moment.from_seconds(1), Save.blank(-7, 2))
+  record(edit save, attempts, 1, Moment.from_seconds(1), save.dates())
   read_back = decode_sample(encode(save)) else panic("it's damaged")
   var resumed = read_back.resume(sample_levels()) else panic("it doesn't fit")
   for _, (broadcast, _) in reverse sends { expect resumed[1].undo() == broadcast }

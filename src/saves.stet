@@ -27,6 +27,9 @@ pub fn Save.blank(seed: Int, level_count: Size) -> Save {
   Save { seed, level_index: 0, levels: List.filled(level_count, unplayed) }
 }
 
+// When each level's list was last changed.
+pub fn Save.dates(self) -> List<Moment> { @levels.map(saved => saved.plan_changed) }
+
 pub spec fn is_sound(save: Save, levels: [Level]) -> Bool {
   save.levels.size == levels.size
     and save.level_index < levels.size
