@@ -86,15 +86,16 @@ pub fn App.new(seed: Int, levels: [Level], level_index: Size = 0) -> App {
 // Opens a seed's game, at this level or else where it was left. Fails if its save is damaged.
 pub fn App.open(seed: Int, levels: [Level], level_index: Size? = none) -> App {
   autosave = Autosave.open(seed, levels)
-  App.resume(autosave, levels, level_index else autosave.mine.level_index)
+  start = level_index else autosave.mine.level_index
+  App.resume(autosave, levels, start)
 }
 
 // Picks a game up from what was opened, and keeps it saved from then on.
-fn App.resume(autosave: Autosave, levels: [Level], level_index: Size) -> App {
+fn App.resume(take autosave: Autosave, levels: [Level], level_index: Size) -> App {
   proved require is_sound(autosave.mine, levels)
   require level_index < levels.size
-  claim result.seed == autosave.mine.seed and result.level_index == level_index
-  claim holds(autosave.mine, result.attempts) and result.autosave is not none
+  claim result.seed == old autosave.mine.seed and result.level_index == level_index
+  claim holds(old autosave.mine, result.attempts) and result.autosave is not none
   claim every at, attempt in result.attempts { attempt.level == levels[at] }
 
   attempts = autosave.mine.resume(levels) else panic("the save fits its levels")

@@ -58,13 +58,16 @@ pub fn Attempt.resume(
       and resumed.best_plan == best_plan
   }
 
-  if not (level.allows_send_back or only_recalls(sent.plan)) { return none }
-  if best_plan is some(best) {
-    if not (level.allows_send_back or only_recalls(best)) { return none }
-    if not wins(best, level.roster) { return none }
-  }
-
+  if not can_resume(level, sent.plan, best_plan) { return none }
   Attempt { level, sent, hints_taken, best_plan }
+}
+
+pub fn can_resume(level: Level, plan: [Broadcast], best_plan: List<Broadcast>?) -> Bool {
+  claim result == fits(level, plan, best_plan)
+
+  if not (level.allows_send_back or only_recalls(plan)) { return false }
+  best = best_plan else return true
+  (level.allows_send_back or only_recalls(best)) and wins(best, level.roster)
 }
 
 // The level allows all of these broadcasts, and the best ones win the level.

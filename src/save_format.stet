@@ -30,7 +30,7 @@ pub fn decode(contents: [u8], seed: Int, levels: [Level]) -> Save? {
 
   stored = json.decode_saved<StoredSave>(contents) catch _ { return none }
   save = try stored.into_save()
-  if save.seed == seed and save.resume(levels) is not none { save } else { none }
+  if save.seed == seed and save.can_resume(levels) { save } else { none }
 }
 
 fn StoredSave.of(save: Save) -> StoredSave {

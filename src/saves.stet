@@ -1,5 +1,5 @@
 // What's saved for one seed, and the game that resumes from it. This knows nothing about files.
-import ./attempts { Attempt, fits }
+import ./attempts { Attempt, can_resume, fits }
 import ./levels { Level }
 import ./radio { Broadcast }
 import ./sent_list { SentList }
@@ -29,6 +29,18 @@ pub fn Save.blank(seed: Int, level_count: Size) -> Save {
 
 // When each level's list was last changed.
 pub fn Save.dates(self) -> List<Moment> { @levels.map(saved => saved.plan_changed) }
+
+// Whether `resume` would work. Every read of a file asks this, so it copies nothing.
+pub fn Save.can_resume(self, levels: [Level]) -> Bool {
+  claim result == is_sound(self, levels)
+
+  if @levels.size != levels.size or @level_index >= levels.size { return false }
+  for at, saved in @levels {
+    if not can_resume(levels[at], saved.sent.plan, saved.best_plan) { return false }
+  }
+
+  true
+}
 
 pub spec fn is_sound(save: Save, levels: [Level]) -> Bool {
   save.levels.size == levels.size
