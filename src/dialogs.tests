@@ -1,5 +1,5 @@
-import ./helpers/samples { recall_level }
 import ./helpers/headless { play, screen_after }
+import ./helpers/samples { recall_level }
 
 test "the whole help shows at 80 by 24, below the header" {
   var state = App.new(1, [recall_level()])

@@ -1,5 +1,5 @@
-import ./levels { wins }
 import ./helpers/plain_solver { fewest_conditions }
+import ./levels { wins }
 
 test "the same seed gives the same levels, and another gives others" {
   expect generate_levels(7) == generate_levels(7)

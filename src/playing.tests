@@ -4,13 +4,13 @@ import tasks
 import extra/term_ui as ui
 import ./app { App }
 import ./campaign { recipes }
-import ./helpers/eyes { Cell, Sighting, cells_of, shade, sightings, text_of }
 import ./generator { generate_levels }
-import ./levels { Level }
+import ./helpers/eyes { Cell, Sighting, cells_of, shade, sightings, text_of }
+import ./helpers/headless { render }
 import ./helpers/phrasebook { fits, keys_to_send, phrases }
 import ./helpers/plain_game { Floor, Message, PlainGame, PlainSave, Trouble }
 import ./helpers/samples { sample_levels }
-import ./helpers/headless { render }
+import ./levels { Level }
 import ./save_folder
 import ./save_format { decode, encode }
 import ./words { filter_text, order_text }

@@ -1,9 +1,9 @@
 import random
-import ./levels { wins }
 import ./helpers/plain_solver { fewest_conditions }
+import ./helpers/samples { crew, has, lacks, recall, recall_level }
+import ./levels { wins }
 import ./radio { condition_count, only_recalls }
 import ./robots { Color, Drive, Load, Robot }
-import ./helpers/samples { crew, has, lacks, recall, recall_level }
 
 fn expect_agreement(roster: [Entry], allows_send_back: Bool, budget: Size) {
   plan = cheapest_plan(roster, allows_send_back, budget)

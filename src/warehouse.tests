@@ -1,5 +1,5 @@
-import ./helpers/eyes { Sighting, cells_of, sightings }
 import ./generator { generate_levels }
+import ./helpers/eyes { Sighting, cells_of, sightings }
 import ./levels { Level }
 import ./radio { Condition }
 import ./robots { Feature, features }
